@@ -1,0 +1,22 @@
+# Notes
+
+## Open questions about the spec
+- **Does an emptied tank pass contamination on?** Taken as no. A trace follows recorded mass, so a
+  tank that's drawn down to exactly nothing starts clean, and one with a gram left doesn't. The film
+  on a tank's wall or in the press isn't followed.
+- **Does one grower's fruit yield more oil than another's?** Nothing that's weighed could tell, so
+  fruit that's pressed together shares its oil and pulp by weight. To credit a grower with their own
+  yield, press their fruit by itself.
+- **Is a loss stated, or worked out?** Stated. Each step gives what was drawn, the oil and the loss,
+  so that a slip in any one of them is refused and not booked as a loss.
+
+## Rules that must always hold
+1. No mass appears or vanishes. What went into a step equals what came out plus its recorded loss,
+   and all that was delivered is in a vessel, in a lot or recorded as lost.
+2. Nobody draws more from a tank than it holds.
+3. An event that's refused leaves the books as they were.
+4. My share is exact, however often the oil was split or mixed, and I bear each loss in proportion
+   to my share of what was drawn.
+5. A trace names every lot that has any of the suspect delivery in it, however little.
+6. A trace names no other lot, and so never one that was bottled before the delivery arrived.
+7. Rounding is only for display, and the rounded shares of a lot still add up to the lot.
