@@ -1,0 +1,111 @@
+fn delivery(ticket: Str, grower: Str, weight: PositiveWeight, into: Str = "hopper") -> Delivery {
+  Delivery { ticket, grower, weight, into }
+}
+
+// A step that draws from one vessel.
+fn step(
+  operation: Operation,
+  drawn: PositiveWeight,
+  from: Str,
+  into: Str,
+  oil: Weight,
+  loss: Weight = 0,
+) -> Step {
+  Step { operation, draws: Map.of_pairs([(Text(from), drawn)]), into, oil, loss }
+}
+
+// The hopper is left with 500 kg of fruit, and T1 with 100 kg of oil. Ana has 60% and Ben 40%.
+fn pressed() -> Mill {
+  var mill = Mill.new()
+  mill.deliver(delivery("D1", "Ana", 600))
+  mill.deliver(delivery("D2", "Ben", 400))
+  mill.apply(step(:press, 500, "hopper", "T1", 100, 400))
+  mill
+}
+
+test "fruit is followed through each kind of step" {
+  var mill = pressed()
+  mill.apply(step(:rack, 60, "T1", "T2", 57, 3))
+  draws = Map<Text, PositiveWeight>.of_pairs([("T1", 10), ("T2", 57)])
+  mill.apply(Step { operation: :blend, draws, into: "T3", oil: 66.5, loss: 0.5 })
+  mill.apply(step(:bottle, 50, "T3", "L1", 49.999, 0.001))
+
+  expect ["hopper", "T1", "T2", "T3"].map(vessel => mill.held_in(vessel)) == [500, 30, 0, 16.5]
+  expect mill.delivered == 1000 and mill.held() == 546.5 and mill.bottled() == 49.999
+  expect LossKind.all.map(kind => mill.lost(kind)) == [400, 3, 0.501]
+}
+
+test "a tank can be drawn to its last gram, and no further" {
+  var mill = pressed()
+  expect mill.apply(step(:bottle, 100.001, "T1", "L1", 100.001)) fails :overdrawn(
+    "T1",
+    100,
+    100.001,
+  )
+  mill.apply(step(:bottle, 100, "T1", "L1", 100))
+  expect mill.apply(step(:bottle, 0.001, "T1", "L2", 0.001)) fails :overdrawn("T1", 0, 0.001)
+}
+
+test "a step that's out by a gram is refused" {
+  var mill = pressed()
+  loss: Weight = each(0.999, 1.001)
+  expect mill.apply(step(:rack, 50, "T1", "T2", 49, loss)) fails :unbalanced(50, 49, loss)
+}
+
+test "a blend that overdraws its second tank leaves the first alone" {
+  var mill = pressed()
+  draws = Map<Text, PositiveWeight>.of_pairs([("T1", 10), ("T2", 1)])
+  expect mill.apply(Step { operation: :blend, draws, into: "T3", oil: 11 }) fails :overdrawn(
+    "T2",
+    0,
+    1,
+  )
+  expect mill == pressed()
+}
+
+test "fruit and oil are kept apart" {
+  var mill = pressed()
+  expect mill.deliver(delivery("D3", "Ana", 1, "T1")) fails :wrong_material("T1", :oil, :fruit)
+  expect mill.apply(step(:press, 1, "T1", "T2", 1)) fails :wrong_material("T1", :oil, :fruit)
+  expect mill.apply(step(:bottle, 1, "hopper", "L1", 1)) fails :wrong_material(
+    "hopper",
+    :fruit,
+    :oil,
+  )
+  expect mill.apply(step(:rack, 1, "T1", "hopper", 1)) fails :wrong_material("hopper", :fruit, :oil)
+}
+
+test "a ticket or a lot's number is used once" {
+  var mill = pressed()
+  expect mill.deliver(delivery("D1", "Cleo", 1)) fails :ticket_taken("D1")
+  mill.apply(step(:bottle, 1, "T1", "L1", 1))
+  expect mill.apply(step(:bottle, 1, "T1", "L1", 1)) fails :lot_taken("L1")
+}
+
+test "a step may lose all that it draws, unless it's bottling" {
+  var mill = pressed()
+  expect mill.apply(step(:bottle, 5, "T1", "L1", 0, 5)) fails :empty_lot("L1")
+  expect mill.apply(Step {
+    operation: :blend,
+    draws: Map(),
+    into: "T2",
+    oil: 0,
+  }) fails :nothing_drawn
+
+  mill.apply(step(:rack, 5, "T1", "T2", 0, 5))
+  expect mill.held_in("T2") == 0 and mill.lost(:sediment) == 5
+}
+
+test "oil can be racked back into its own tank" {
+  var mill = pressed()
+  mill.apply(step(:rack, 100, "T1", "T1", 96, 4))
+  expect mill.held_in("T1") == 96
+}
+
+test "weights that can't be added up are refused" {
+  most = Kg.units(Int.max_value())
+  var mill = Mill.new()
+  mill.deliver(delivery("D1", "Ana", most))
+  expect mill.deliver(delivery("D2", "Ana", 0.001)) fails :too_heavy
+  expect mill.apply(step(:press, most, "hopper", "T1", most, most)) fails :unbalanced(..)
+}
