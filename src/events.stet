@@ -1,0 +1,114 @@
+// Reads an event file, which has one delivery or step on each line. README.md describes it.
+import shlex
+import ./mill { Delivery, Mill, Operation, Refusal, Step }
+import ./weight { Kg, PositiveWeight, Weight }
+
+type Event = delivery(Delivery) | step(Step)
+
+pub type Mistake =
+  | not_utf8
+  | open_quote
+  | blank_word
+  | unknown_event(word: Text)
+  | malformed(usage: Text)
+  | not_a_weight(word: Text)
+  | zero_weight
+  | drawn_twice(vessel: Text)
+  | refused(Refusal)
+
+Mistake is Shown {
+  fn text(self) -> Text {
+    match self {
+      :not_utf8 => "the line isn't UTF-8"
+      :open_quote => "a quote isn't closed (write a name such as O'Brien in double quotes)"
+      :blank_word => "a name is blank"
+      :unknown_event(word) => "{word} isn't deliver, press, blend, rack or bottle"
+      :malformed(usage) => "expected: {usage}"
+      :not_a_weight(word) => "{word} isn't a weight in kg, such as 12 or 12.345"
+      :zero_weight => "what's delivered or drawn has to be more than 0 kg"
+      :drawn_twice(vessel) => "the step draws from {vessel} twice"
+      :refused(refusal) => refusal.text()
+    }
+  }
+}
+
+pub data BadLine { number: Int, mistake: Mistake }
+
+// Returns the books after all of the file's events. It stops at the first bad line, since books
+// that skipped an event would give wrong shares and miss lots.
+pub fn replay(file: [u8]) -> Mill fails BadLine {
+  var books = Mill.new(), number = 0
+  for line in (file.strip_prefix("\u{feff}") else file).split('\n') {
+    number += 1
+    replay_line(edit books, line.trim()) catch mistake { fail BadLine { number, mistake } }
+  }
+
+  books
+}
+
+fn replay_line(edit books: Mill, line: [u8]) fails Mistake {
+  event = parse(line) else return
+  match event {
+    :delivery(delivery) => books.deliver(delivery)
+    :step(step) => books.apply(step)
+  } catch refusal {
+    fail :refused(refusal)
+  }
+}
+
+// Returns none for a line that's blank or only a comment.
+fn parse(line: [u8]) -> Event? fails Mistake {
+  text = line.utf8() else fail :not_utf8
+  words = shlex.split(text, skip_comments: true) else fail :open_quote
+  if words.any(word => word.is_blank()) { fail :blank_word }
+
+  verb = try words.first()
+  if verb == "deliver" { return :delivery(parse_delivery(words[1..])) }
+  operation = Operation.from_name(verb) else fail :unknown_event(verb)
+  :step(parse_step(operation, words[1..]))
+}
+
+fn parse_delivery(words: [Text]) -> Delivery fails Mistake {
+  [weight, "from", grower, "into", into, "ticket", ticket] =
+    words else fail :malformed("deliver KG from GROWER into VESSEL ticket TICKET")
+  Delivery { ticket, grower, weight: parse_positive_weight(weight), into }
+}
+
+fn parse_step(operation: Operation, words: [Text]) -> Step fails Mistake {
+  var draws = Map<Text, PositiveWeight>(), rest = words
+  loop {
+    [weight, "from", vessel, next, ..] = rest else fail malformed_step(operation)
+    if draws.has(vessel) { fail :drawn_twice(vessel) }
+    draws[vessel] = parse_positive_weight(weight)
+    rest = rest[4..]
+    if next == "into" { break }
+    if next != "and" { fail malformed_step(operation) }
+  }
+
+  match rest {
+    [into, "oil", oil] => Step { operation, draws, into, oil: parse_weight(oil) }
+    [into, "oil", oil, kind, loss] if kind == operation.loss.name => Step {
+      operation,
+      draws,
+      into,
+      oil: parse_weight(oil),
+      loss: parse_weight(loss),
+    }
+    else => fail malformed_step(operation)
+  }
+}
+
+fn malformed_step(operation: Operation) -> Mistake {
+  into = if operation is :bottle { "LOT" } else { "VESSEL" }
+  draws = "KG from VESSEL [and KG from VESSEL]..."
+  :malformed("{operation.name} {draws} into {into} oil KG [{operation.loss.name} KG]")
+}
+
+fn parse_weight(word: Str) -> Weight fails Mistake {
+  weight = Kg.read(word) else fail :not_a_weight(word)
+  Weight.of(weight) else fail :not_a_weight(word)
+}
+
+fn parse_positive_weight(word: Str) -> PositiveWeight fails Mistake {
+  PositiveWeight.of(parse_weight(word)) else fail :zero_weight
+}

@@ -1,0 +1,71 @@
+const pressed = """
+  deliver 600 from "Ana Ruiz" into hopper ticket D1
+  press 500 from hopper into T1 oil 100 pulp 400
+  """
+
+// Returns what's wrong with a line that follows `pressed`.
+fn complaint(line: Str) -> Text {
+  _ = replay("{pressed}\n{line}") catch bad { return "{bad.number}: {bad.mistake.text()}" }
+  "accepted"
+}
+
+test "each kind of event is read" {
+  books = replay("""
+    {pressed}
+    rack 60 from T1 into T2 oil 57.5 sediment 2.5
+    blend 10 from T1 and 57.5 from T2 into T3 oil 67.5
+    bottle 50 from T3 into 2027-01 oil 49.999 spillage 0.001
+    """)
+  expect ["hopper", "T1", "T2", "T3"].map(vessel => books.held_in(vessel)) == [100, 30, 0, 17.5]
+  expect books.bottled() == 49.999 and books.lost(:sediment) == 2.5
+}
+
+test "comments, blank lines, CR LF and a byte-order mark are skipped" {
+  file =
+    "\u{feff}# Monday's fruit\r\n\r\n\tdeliver 5 from \"O'Brien\" into bin#1 ticket D1 # wet\r\n"
+  expect replay(file).held_in("bin#1") == 5
+  expect replay("").delivered == 0
+}
+
+test "a weight is never rounded or guessed" {
+  word = each("1.0005", "-1", "1,5", "1,000", "5kg", "NaN", "99999999999999999999")
+  expect complaint("deliver {word} from Ana into hopper ticket D2")
+    == "3: {word} isn't a weight in kg, such as 12 or 12.345"
+}
+
+test "a mistake is reported with its line" {
+  expect complaint("pour 1") == "3: pour isn't deliver, press, blend, rack or bottle"
+  expect complaint("deliver 1 from Ana")
+    == "3: expected: deliver KG from GROWER into VESSEL ticket TICKET"
+  expect complaint("deliver 1 from '' into hopper ticket D2") == "3: a name is blank"
+  expect complaint("deliver 1 from O'Brien into hopper ticket D2")
+    .starts_with("3: a quote isn't closed")
+  expect complaint("rack 0 from T1 into T2 oil 0")
+    == "3: what's delivered or drawn has to be more than 0 kg"
+  expect complaint("blend 1 from T1 and 1 from T1 into T2 oil 2")
+    == "3: the step draws from T1 twice"
+  expect complaint("\nrack 101 from T1 into T2 oil 101")
+    == "4: can't draw 101.000 kg from T1, which holds 100.000 kg"
+  expect complaint("rack 2 from T1 into T2 oil 1")
+    == "3: 2.000 kg was drawn, which isn't 1.000 kg of oil plus 0.000 kg lost"
+  expect replay([0xff]) fails BadLine { number: 1, mistake: :not_utf8 }
+}
+
+test "a step has to have its operation's form" {
+  line = each(
+    "rack",
+    "rack 2 from T1 and into T2 oil 2",
+    "rack 2 from T1 to T2 oil 2",
+    "rack 2 from T1 into T2 oil 1 pulp 1",
+    "rack 2 from T1 into T2 oil 2 more",
+  )
+  expect complaint(line)
+    == "3: expected: rack KG from VESSEL [and KG from VESSEL]... into VESSEL oil KG [sediment KG]"
+}
+
+test "a damaged file is read or refused, without a panic" (position: u16, new_byte: u8?) {
+  var file = copy "{pressed}\nblend 1.5 from T1 and 2 from T2 into T3 oil 3 spillage 0.5".bytes
+  index = Int(position) % file.size
+  if new_byte is some(byte) { file[index] = byte } else { file.truncate(index) }
+  _ = replay(file) catch bad { expect 1 <= bad.number <= 4 }
+}
