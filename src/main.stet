@@ -10,7 +10,8 @@ import ./report
 data Options { command: Command }
 
 type Command =
-  | check(file: cli.File)  // check the events, and show where the mass is
+  | check(file: cli.File)                // check the events, and show where the mass is
+  | trace(file: cli.File, ticket: Text)  // list the lots and vessels that have any of a delivery
 
 Options is cli.Cli { command as "COMMAND" }
 
@@ -19,6 +20,10 @@ const unreadable: u8 = 2
 const output_lost: u8 = 3
 
 data Failure { exit_code: u8, message: Text }
+
+fn not_found(kind: Str, name: Str) -> Failure {
+  Failure { exit_code: refused, message: "there's no {kind} {name}" }
+}
 
 fn load(file: cli.File) -> Mill fails Failure {
   contents = io.read(file.path()) catch e { fail Failure { exit_code: unreadable, message: "{e}" } }
@@ -30,6 +35,8 @@ fn load(file: cli.File) -> Mill fails Failure {
 fn answer(command: Command) -> Text fails Failure {
   match command {
     :check(file) => report.balance(load(file))
+    :trace(file, ticket) =>
+      report.trace(load(file).trace(ticket) else fail not_found("delivery", ticket))
   }
 }
 

@@ -2,10 +2,11 @@
 import server/scenarios { CommandResult, run_command }
 
 const harvest: Str = embed "../examples/harvest.txt"
-const overdrawn = "deliver 1 from Ana into bin ticket D1\npress 2 from bin into T1 oil 2\n"
+const unpressed = "deliver 1 from Ana into bin ticket D1\n"
+const overdrawn = "{unpressed}press 2 from bin into T1 oil 2\n"
 
 fn with_tool(scene: fn()) {
-  files = [("harvest", harvest), ("overdrawn", overdrawn)]
+  files = [("harvest", harvest), ("unpressed", unpressed), ("overdrawn", overdrawn)]
   scenarios.run(main, autostart: false, files: files.map(x => (x.0, x.1.bytes)), scene)
 }
 
@@ -34,5 +35,24 @@ test "a file that's refused or missing gets no answer" with scenarios {
       == complains(1, "line 2: can't draw 2.000 kg from bin, which holds 1.000 kg")
     expect run_command("check missing") == complains(2, "\"missing\": no such file or folder")
     expect run_command("").exit_code == 2
+  })
+}
+
+test "trace lists the lots and vessels that a delivery reached" with scenarios {
+  with_tool(() => {
+    expect run_command("trace harvest D2") == prints("""
+      lot 2027-01  100.000 kg
+      lot 2027-02  149.250 kg
+      lot 2027-03   50.000 kg
+      vessel T3  29.500 kg
+      """)
+    expect run_command("trace harvest D3") == prints("""
+      lot 2027-02  149.250 kg
+      vessel T1       50.000 kg
+      vessel T3       29.500 kg
+      vessel hopper  200.000 kg
+      """)
+    expect run_command("trace unpressed D1") == prints("no lot has any of it\nvessel bin  1.000 kg")
+    expect run_command("trace harvest D9") == complains(1, "there's no delivery D9")
   })
 }

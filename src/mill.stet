@@ -1,4 +1,5 @@
 // The books of an olive mill. Record each delivery and each step, in the order that they happened.
+import ./lineage { Lineage, Portion }
 import ./weight { Kg, PositiveWeight, Weight }
 
 pub type Material = fruit | oil
@@ -52,36 +53,40 @@ Refusal is Shown {
   }
 }
 
-type Contents { material: Material, weight: PositiveWeight }
-type Loss { kind: LossKind, weight: PositiveWeight }
+type Contents { material: Material, portion: Portion }
+type Loss { kind: LossKind, portion: Portion }
 
 pub type Mill {
   pub readonly delivered: Weight = 0,
-  deliveries: Map<Text, Delivery> = Map(),
+  lineage: Lineage = Lineage.new(),
+  deliveries: Map<Text, Portion> = Map(),
   vessels: Map<Text, Contents> = Map(),  // An empty vessel has no entry.
-  lots: Map<Text, PositiveWeight> = Map(),
+  lots: Map<Text, Portion> = Map(),
   losses: List<Loss> = [],
 }
   // All that was delivered is in a vessel, in a lot or recorded as lost.
   claim @delivered == @deliveries.values().sum(delivery => delivery.weight)
-  claim @delivered == total_held(@vessels) + @lots.values().sum() + @losses.sum(loss => loss.weight)
+  claim @delivered
+    == total_held(@vessels)
+      + @lots.values().sum(lot => lot.weight)
+      + @losses.sum(loss => loss.portion.weight)
 
 spec fn total_held(vessels: Map<Text, Contents>) -> Kg {
-  vessels.values().sum(contents => contents.weight)
+  vessels.values().sum(contents => contents.portion.weight)
 }
 
 pub fn Mill.new() -> Mill { Mill {} }
 
 // Returns what a vessel holds now. One that was never named is empty.
-pub fn Mill.held_in(self, vessel: Str) -> Weight { @vessels.get(vessel)?.weight else 0 }
+pub fn Mill.held_in(self, vessel: Str) -> Weight { @vessels.get(vessel)?.portion.weight else 0 }
 
 // Returns what all of the vessels hold now.
-pub fn Mill.held(self) -> Kg { @vessels.values().sum(contents => contents.weight) }
+pub fn Mill.held(self) -> Kg { @vessels.values().sum(contents => contents.portion.weight) }
 
-pub fn Mill.bottled(self) -> Kg { @lots.values().sum() }
+pub fn Mill.bottled(self) -> Kg { @lots.values().sum(lot => lot.weight) }
 
 pub fn Mill.lost(self, kind: LossKind) -> Kg {
-  @losses.filter(loss => loss.kind == kind).sum(loss => loss.weight)
+  @losses.filter(loss => loss.kind == kind).sum(loss => loss.portion.weight)
 }
 
 pub fn Mill.deliver(edit self, delivery: Delivery) fails Refusal {
@@ -91,8 +96,9 @@ pub fn Mill.deliver(edit self, delivery: Delivery) fails Refusal {
   @check_material(delivery.into, :fruit)
   @delivered = Kg(@delivered).checked_add(delivery.weight) else fail :too_heavy
 
-  @deliveries[delivery.ticket] = delivery
-  pour(edit @vessels, delivery.into, :fruit, delivery.weight)
+  portion = @lineage.add_delivery(delivery.grower, delivery.weight)
+  @deliveries[delivery.ticket] = portion
+  pour(edit @vessels, edit @lineage, delivery.into, Contents { material: :fruit, portion })
 }
 
 pub fn Mill.apply(edit self, step: Step) fails Refusal {
@@ -100,15 +106,25 @@ pub fn Mill.apply(edit self, step: Step) fails Refusal {
 
   @check(step)
 
-  for vessel, weight in step.draws { draw(edit @vessels, vessel, weight) }
-  if step.loss > 0 {
-    @losses.push(Loss { kind: step.operation.loss, weight: step.loss })
+  var drawn: Portion? = none
+  for vessel, weight in step.draws {
+    drawn = @lineage.mix(drawn, draw(edit @vessels, vessel, weight))
   }
 
+  batch = drawn?.batch else panic("the step was checked")
+
+  // The loss and the oil are the same batch, so each grower has the same share of both. The loss
+  // comes off before the oil meets whatever is already in its vessel.
+  if step.loss > 0 {
+    @losses.push(Loss { kind: step.operation.loss, portion: Portion { batch, weight: step.loss } })
+  }
+
+  if step.oil == 0 { return }
+  portion = Portion { batch, weight: step.oil }
   if step.operation is :bottle {
-    @lots[step.into] = step.oil
-  } else if step.oil > 0 {
-    pour(edit @vessels, step.into, :oil, step.oil)
+    @lots[step.into] = portion
+  } else {
+    pour(edit @vessels, edit @lineage, step.into, Contents { material: :oil, portion })
   }
 }
 
@@ -139,21 +155,44 @@ fn Mill.check_material(self, vessel: Str, wanted: Material) fails Refusal {
   }
 }
 
-fn draw(edit vessels: Map<Text, Contents>, vessel: Str, weight: PositiveWeight) {
-  contents = vessels.get(vessel) else panic("the step was checked")
-  if weight == contents.weight {
+fn draw(edit vessels: Map<Text, Contents>, vessel: Str, weight: PositiveWeight) -> Portion {
+  Contents { material, portion } = vessels.get(vessel) else panic("the step was checked")
+  if weight == portion.weight {
     _ = vessels.swap_remove(vessel)
   } else {
-    vessels[vessel] = Contents { ..contents, weight: contents.weight - weight }
+    left = Portion { ..portion, weight: portion.weight - weight }
+    vessels[vessel] = Contents { material, portion: left }
   }
+
+  Portion { ..portion, weight }
 }
 
-fn pour(
-  edit vessels: Map<Text, Contents>,
-  vessel: Str,
-  material: Material,
-  weight: PositiveWeight,
-) {
-  held = vessels.get(vessel)?.weight else 0
-  vessels[vessel] = Contents { material, weight: held + weight }
+fn pour(edit vessels: Map<Text, Contents>, edit lineage: Lineage, vessel: Str, added: Contents) {
+  portion = lineage.mix(vessels.get(vessel)?.portion, added.portion)
+  vessels[vessel] = Contents { ..added, portion }
+}
+
+// Everything that has some of one delivery in it, with the whole weight of each.
+pub data Trace {
+  lots: List<Holding>,     // in the order that they were bottled
+  vessels: List<Holding>,  // in the order of their names
+}
+
+pub data Holding { name: Text, weight: PositiveWeight }
+
+// Returns none if no delivery has this ticket.
+pub fn Mill.trace(self, ticket: Str) -> Trace? {
+  reached = @lineage.reached_by((try @deliveries.get(ticket)).batch)
+  var lots = List<Holding>(), vessels = List<Holding>()
+  for name, lot in @lots {
+    if reached[lot.batch] { lots.push(Holding { name, weight: lot.weight }) }
+  }
+
+  for name, contents in @vessels {
+    portion = contents.portion
+    if reached[portion.batch] { vessels.push(Holding { name, weight: portion.weight }) }
+  }
+
+  vessels.sort_by(vessel => vessel.name)
+  Trace { lots, vessels }
 }

@@ -109,3 +109,53 @@ test "weights that can't be added up are refused" {
   expect mill.deliver(delivery("D2", "Ana", 0.001)) fails :too_heavy
   expect mill.apply(step(:press, most, "hopper", "T1", most, most)) fails :unbalanced(..)
 }
+
+fn traced_lots(mill: Mill, ticket: Str) -> List<Text> {
+  (mill.trace(ticket) else panic("it was delivered")).lots.map(lot => lot.name)
+}
+
+// Presses a new delivery by itself, and adds its 10 kg of oil to a tank.
+fn add_oil(edit mill: Mill, ticket: Str, grower: Str, tank: Str) {
+  mill.deliver(delivery(ticket, grower, 50, "bin"))
+  mill.apply(step(:press, 50, "bin", tank, 10, 40))
+}
+
+test "a trace leaves out what was drawn before the delivery reached the tank" {
+  var mill = pressed()
+  mill.apply(step(:bottle, 10, "T1", "before it came", 10))
+  add_oil(edit mill, "D3", "Cleo", "T2")
+  mill.apply(step(:rack, 10, "T1", "T3", 10))
+  mill.apply(step(:blend, 1, "T2", "T1", 1))
+  mill.apply(step(:bottle, 10, "T1", "after", 10))
+  mill.apply(step(:bottle, 10, "T3", "racked off in time", 10))
+
+  expect traced_lots(mill, "D3") == ["after"]
+  expect traced_lots(mill, "D1") == ["before it came", "after", "racked off in time"]
+  expect mill.trace("D4") is none
+}
+
+test "an emptied tank starts clean, but a gram that's left carries on" {
+  var mill = pressed()
+  left: Weight = each(0, 0.001)
+  mill.apply(step(:rack, 100 - left, "T1", "T1", 0, 100 - left))
+  add_oil(edit mill, "D3", "Cleo", "T1")
+  mill.apply(step(:bottle, 10, "T1", "L1", 10))
+  expect traced_lots(mill, "D1").has("L1") == (left > 0)
+}
+
+// Leaves a gram in T1 and tops it up with Cleo's oil, each round, and then bottles lot L1.
+fn diluted(rounds: Int) -> Mill {
+  var mill = pressed()
+  for round in 0..rounds {
+    drawn = mill.held_in("T1") - 0.001
+    mill.apply(step(:rack, drawn, "T1", "T2", drawn))
+    add_oil(edit mill, "C{round}", "Cleo", "T1")
+  }
+
+  mill.apply(step(:bottle, 1, "T1", "L1", 1))
+  mill
+}
+
+test "a trace finds a delivery that's diluted beyond what a float can hold" {
+  expect traced_lots(diluted(100), "D1") == ["L1"]
+}

@@ -1,6 +1,6 @@
 // Lays out the answers for people to read.
 import unicode
-import ./mill { LossKind, Mill }
+import ./mill { Holding, LossKind, Mill, Trace }
 
 // Where the delivered mass is now.
 pub fn balance(books: Mill) -> Text {
@@ -10,5 +10,15 @@ pub fn balance(books: Mill) -> Text {
     ["bottled", "{books.bottled()} kg"],
   ]
   for kind in LossKind.all { rows.push([kind.name, "{books.lost(kind)} kg"]) }
+  unicode.format_table(rows, [:left, :right])
+}
+
+pub fn trace(found: Trace) -> Text {
+  holdings("lot", found.lots) + holdings("vessel", found.vessels)
+}
+
+fn holdings(kind: Str, held: [Holding]) -> Text {
+  if held.is_empty() { return "no {kind} has any of it\n" }
+  rows: List<List<Text>> = held.map(holding => ["{kind} {holding.name}", "{holding.weight} kg"])
   unicode.format_table(rows, [:left, :right])
 }
