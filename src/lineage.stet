@@ -3,7 +3,9 @@
 // A batch is either a delivery or a mixture of portions of two earlier batches. Drawing, pressing
 // and losing a part don't change what something is made of, so only mixing adds a node. Nodes never
 // change, so what's in a lot can't be affected by anything that happens after it's bottled.
-import ./weight { PositiveWeight }
+import big { Nat }
+import ./shares { Shares, divide_exactly }
+import ./weight { PositiveWeight, Weight }
 
 // Batches are numbered from 0, in the order that they were made.
 pub data Portion { batch: Size, weight: PositiveWeight }
@@ -44,3 +46,58 @@ pub fn Lineage.reached_by(self, source: Size) -> List<Bool> {
 
   reached
 }
+
+// Works out whose fruit these portions came from, taken together.
+//
+// It walks back from the newest batch. Each mixture passes its amount on to its two sources, in
+// proportion to their weights, and each delivery credits its amount to its grower. Amounts are in
+// grams times one common denominator, which makes every division exact, with no fractions to
+// reduce.
+pub fn Lineage.shares(self, portions: [Portion]) -> Shares {
+  weights = weights_by_batch(portions, @size())
+  denominator = @common_denominator(weights)
+  var passed_on = List.filled(@size(), Nat.zero()), parts = Map<Text, Nat>()
+  for at, batch in reverse @batches {
+    // The amount is taken out of the list, since keeping every one would use far too much memory.
+    amount = replace(edit passed_on[at], Nat.zero()).add(denominator.mul(grams(weights[at])))
+    if amount.is_zero() { continue }
+
+    match batch {
+      :delivered(grower) => parts[grower] = amount.add(parts.get(grower) else Nat.zero())
+      :mixed(first, second) => {
+        per_gram = divide_exactly(amount, grams(first.weight + second.weight))
+        pass_on(edit passed_on, first, per_gram)
+        pass_on(edit passed_on, second, per_gram)
+      }
+    }
+  }
+
+  Shares.new(portions.sum(portion => portion.weight), parts)
+}
+
+fn pass_on(edit amounts: List<Nat>, source: Portion, per_gram: Nat) {
+  amounts[source.batch] = amounts[source.batch].add(per_gram.mul(grams(source.weight)))
+}
+
+fn weights_by_batch(portions: [Portion], batch_count: Size) -> List<Weight> {
+  var weights = List<Weight>.filled(batch_count, 0)
+  for portion in portions { weights[portion.batch] += portion.weight }
+  weights
+}
+
+// Returns the product of the weights of all the mixtures that went into the batches that have a
+// weight here. No path back to a delivery passes a mixture twice, so none needs its factor twice.
+fn Lineage.common_denominator(self, weights: [Weight]) -> Nat {
+  var is_needed = weights.map(weight => weight > 0), product = Nat.from_u64(1)
+  for at, batch in reverse @batches {
+    if is_needed[at] and batch is :mixed(first, second) {
+      is_needed[first.batch] = true
+      is_needed[second.batch] = true
+      product = product.mul(grams(first.weight + second.weight))
+    }
+  }
+
+  product
+}
+
+fn grams(weight: Weight) -> Nat { Nat.from_u64(u64(weight.units)) }

@@ -1,5 +1,6 @@
 // The books of an olive mill. Record each delivery and each step, in the order that they happened.
 import ./lineage { Lineage, Portion }
+import ./shares { Shares }
 import ./weight { Kg, PositiveWeight, Weight }
 
 pub type Material = fruit | oil
@@ -195,4 +196,12 @@ pub fn Mill.trace(self, ticket: Str) -> Trace? {
 
   vessels.sort_by(vessel => vessel.name)
   Trace { lots, vessels }
+}
+
+// Returns none if no lot has this number.
+pub fn Mill.shares_of_lot(self, lot: Str) -> Shares? { @lineage.shares([try @lots.get(lot)]) }
+
+// Returns none if the vessel is empty.
+pub fn Mill.shares_of_vessel(self, vessel: Str) -> Shares? {
+  @lineage.shares([try @vessels.get(vessel)?.portion])
 }

@@ -1,3 +1,5 @@
+import big { Nat }
+
 fn delivery(ticket: Str, grower: Str, weight: PositiveWeight, into: Str = "hopper") -> Delivery {
   Delivery { ticket, grower, weight, into }
 }
@@ -158,4 +160,32 @@ fn diluted(rounds: Int) -> Mill {
 
 test "a trace finds a delivery that's diluted beyond what a float can hold" {
   expect traced_lots(diluted(100), "D1") == ["L1"]
+}
+
+fn fractions(shares: Shares?) -> List<Text> {
+  found = shares else return []
+  found.growers().map(grower => "{grower} {found.fraction(grower)}")
+}
+
+test "shares don't change when oil is split, or loses its sediment" {
+  var mill = pressed()
+  mill.apply(step(:rack, 33.333, "T1", "T2", 31.007, 2.326))
+  mill.apply(step(:bottle, 0.001, "T2", "L1", 0.001))
+  expect fractions(mill.shares_of_lot("L1")) == ["Ana 3/5", "Ben 2/5"]
+  expect fractions(mill.shares_of_vessel("T1")) == ["Ana 3/5", "Ben 2/5"]
+  expect mill.shares_of_lot("L2") is none and mill.shares_of_vessel("T3") is none
+}
+
+test "oil that's already in the next tank bears none of a racking's sediment" {
+  var mill = pressed()
+  add_oil(edit mill, "D3", "Cleo", "T2")
+  mill.apply(step(:rack, 25, "T1", "T2", 20, 5))
+  expect fractions(mill.shares_of_vessel("T2")) == ["Ana 2/5", "Ben 4/15", "Cleo 1/3"]
+}
+
+test "a share stays exact through a hundred dilutions" {
+  shares = diluted(100).shares_of_lot("L1") else panic("it was bottled")
+
+  // Each round leaves one gram in 10,001 of what was there before.
+  expect "{shares.fraction("Ana")}" == "3/{Nat.from_u64(10_001).pow(100).mul(Nat.from_u64(5))}"
 }

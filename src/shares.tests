@@ -1,0 +1,38 @@
+fn shares_of(weight: Weight, parts: [(Str, u64)]) -> Shares {
+  Shares.new(weight, Map.of(parts, ((grower, part)) => (Text(grower), Nat.from_u64(part))))
+}
+
+test "a fraction is in its lowest terms" {
+  shares = shares_of(1, [("Ben", 20), ("Ana", 40)])
+  expect shares.growers() == ["Ana", "Ben"]
+  expect ["Ana", "Ben", "Cleo"].map(grower => "{shares.fraction(grower)}") == ["2/3", "1/3", "0/1"]
+}
+
+test "the spare gram goes to the largest remainder" {
+  weights = shares_of(0.1, [("Ana", 1), ("Ben", 2)]).rounded_weights()
+  expect weights["Ana"] == 0.033 and weights["Ben"] == 0.067
+}
+
+test "a tie goes to the first name" {
+  percents = shares_of(1, [("Cleo", 1), ("Ana", 1), ("Ben", 1)]).rounded_percents()
+  expect ["Ana", "Ben", "Cleo"].map(grower => percents[grower]) == [33.34, 33.33, 33.33]
+}
+
+test "nothing is shared among nobody" { expect shares_of(0, []).rounded_weights().is_empty() }
+
+test "rounded weights add up, and each is less than a gram out" (
+  weight: Weight,
+  first: u32,
+  others: List<u32>,
+) {
+  parts = ([first] + others).map(part => u64(part) + 1)
+  var named = Map<Text, Nat>()
+  for at, part in parts { named["{at}"] = Nat.from_u64(part) }
+  weights = Shares.new(weight, named).rounded_weights()
+
+  expect weights.values().sum() == weight
+  whole = i128(parts.sum())
+  for at, part in parts {
+    expect -whole < whole * weights["{at}"].units - i128(part) * weight.units < whole
+  }
+}
