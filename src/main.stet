@@ -10,10 +10,16 @@ import ./report
 data Options { command: Command }
 
 type Command =
-  | check(file: cli.File)                // check the events, and show where the mass is
+  | check(file: cli.File)  // check the events, and show where the mass is
+  | shares(file: cli.File, lot: Text, Display)  // show each grower's share of a lot
   | trace(file: cli.File, ticket: Text)  // list the lots and vessels that have any of a delivery
 
+data Display {
+  exact: Bool,  // print exact fractions, which may be very long
+}
+
 Options is cli.Cli { command as "COMMAND" }
+Display is cli.Cli
 
 const refused: u8 = 1
 const unreadable: u8 = 2
@@ -35,6 +41,10 @@ fn load(file: cli.File) -> Mill fails Failure {
 fn answer(command: Command) -> Text fails Failure {
   match command {
     :check(file) => report.balance(load(file))
+    :shares(file, lot, display) => {
+      shares = load(file).shares_of_lot(lot) else fail not_found("lot", lot)
+      if display.exact { report.exact_shares(shares) } else { report.rounded_shares(shares) }
+    }
     :trace(file, ticket) =>
       report.trace(load(file).trace(ticket) else fail not_found("delivery", ticket))
   }

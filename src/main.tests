@@ -1,5 +1,5 @@
 // These tests run the real main on a simulated machine.
-import server/scenarios { CommandResult, run_command }
+import server/scenarios { CommandResult, run_command, write_file }
 
 const harvest: Str = embed "../examples/harvest.txt"
 const unpressed = "deliver 1 from Ana into bin ticket D1\n"
@@ -54,5 +54,41 @@ test "trace lists the lots and vessels that a delivery reached" with scenarios {
       """)
     expect run_command("trace unpressed D1") == prints("no lot has any of it\nvessel bin  1.000 kg")
     expect run_command("trace harvest D9") == complains(1, "there's no delivery D9")
+  })
+}
+
+test "shares shows a lot's growers, rounded or exact" with scenarios {
+  with_tool(() => {
+    expect run_command("shares harvest 2027-02") == prints("""
+      Ana Ruiz   60.805 kg   40.74%
+      Benito     30.403 kg   20.37%
+      Carmen     58.042 kg   38.89%
+      total     149.250 kg  100.00%
+      """)
+    expect run_command("shares harvest 2027-02 --exact") == prints("""
+      Ana Ruiz  11/27
+      Benito    11/54
+      Carmen    7/18
+      """)
+    expect run_command("shares harvest 2027-09") == complains(1, "there's no lot 2027-09")
+  })
+}
+
+test "a share that's too small to show is still listed" with scenarios {
+  with_tool(() => {
+    write_file(
+      "drop",
+      """
+        deliver 0.001 from Ana into bin ticket D1
+        deliver 999.999 from Ben into bin ticket D2
+        press 1000 from bin into T1 oil 200 pulp 800
+        bottle 1 from T1 into L1 oil 1
+        """,
+    )
+    expect run_command("shares drop L1") == prints("""
+      Ana    <0.001 kg   <0.01%
+      Ben     1.000 kg  100.00%
+      total   1.000 kg  100.00%
+      """)
   })
 }
