@@ -11,6 +11,7 @@ data Options { command: Command }
 
 type Command =
   | check(file: cli.File)  // check the events, and show where the mass is
+  | accounts(file: cli.File)  // show where each grower's fruit is, and their losses
   | shares(file: cli.File, lot: Text, Display)  // show each grower's share of a lot
   | trace(file: cli.File, ticket: Text)  // list the lots and vessels that have any of a delivery
 
@@ -41,6 +42,7 @@ fn load(file: cli.File) -> Mill fails Failure {
 fn answer(command: Command) -> Text fails Failure {
   match command {
     :check(file) => report.balance(load(file))
+    :accounts(file) => report.accounts(load(file))
     :shares(file, lot, display) => {
       shares = load(file).shares_of_lot(lot) else fail not_found("lot", lot)
       if display.exact { report.exact_shares(shares) } else { report.rounded_shares(shares) }

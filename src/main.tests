@@ -92,3 +92,20 @@ test "a share that's too small to show is still listed" with scenarios {
       """)
   })
 }
+
+test "accounts shows where each grower's fruit is" with scenarios {
+  with_tool(() => {
+    expect run_command("accounts harvest") == prints("""
+      kg        delivered  in vessels  bottled      pulp  sediment  spillage
+      Ana Ruiz   1000.000      12.019  160.805   820.000     6.667     0.509
+      Benito      500.000       6.009   80.403   410.000     3.333     0.255
+      Carmen      800.000     261.472   58.042   480.000     0.000     0.486
+      total      2300.000     279.500  299.250  1710.000    10.000     1.250
+      """)
+    write_file("empty", "")
+    expect run_command("accounts empty") == prints("""
+      kg     delivered  in vessels  bottled   pulp  sediment  spillage
+      total      0.000       0.000    0.000  0.000     0.000     0.000
+      """)
+  })
+}

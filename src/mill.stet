@@ -205,3 +205,17 @@ pub fn Mill.shares_of_lot(self, lot: Str) -> Shares? { @lineage.shares([try @lot
 pub fn Mill.shares_of_vessel(self, vessel: Str) -> Shares? {
   @lineage.shares([try @vessels.get(vessel)?.portion])
 }
+
+// These four account for each grower's fruit: their part of what was delivered is exactly their
+// part of what's held, plus their parts of what's bottled and of each kind of loss.
+pub fn Mill.shares_delivered(self) -> Shares { @lineage.shares(@deliveries.values()) }
+
+pub fn Mill.shares_held(self) -> Shares {
+  @lineage.shares(@vessels.values().map(contents => contents.portion))
+}
+
+pub fn Mill.shares_bottled(self) -> Shares { @lineage.shares(@lots.values()) }
+
+pub fn Mill.shares_lost(self, kind: LossKind) -> Shares {
+  @lineage.shares(@losses.filter(loss => loss.kind == kind).map(loss => loss.portion))
+}

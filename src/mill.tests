@@ -189,3 +189,14 @@ test "a share stays exact through a hundred dilutions" {
   // Each round leaves one gram in 10,001 of what was there before.
   expect "{shares.fraction("Ana")}" == "3/{Nat.from_u64(10_001).pow(100).mul(Nat.from_u64(5))}"
 }
+
+test "growers bear a loss in proportion to their shares when it happened" {
+  var mill = pressed()
+  mill.apply(step(:rack, 100, "T1", "T1", 90, 10))  // Ana loses 6 kg, and Ben 4.
+  add_oil(edit mill, "D3", "Cleo", "T1")
+  mill.apply(step(:rack, 50, "T1", "T2", 45, 5))  // Ana loses 2.7 kg, Ben 1.8 and Cleo 0.5.
+
+  sediment = mill.shares_lost(:sediment).rounded_weights()
+  expect ["Ana", "Ben", "Cleo"].map(grower => sediment[grower]) == [8.7, 5.8, 0.5]
+  expect mill.shares_lost(:spillage).growers().is_empty()
+}

@@ -49,3 +49,23 @@ fn grower_weight(rounded: Map<Text, Kg>, grower: Str) -> Text {
   weight = rounded.get(grower) else return "0.000"
   if weight == 0 { "<0.001" } else { "{weight}" }
 }
+
+// Where each grower's fruit is now. Each column is rounded so that it adds up to its total.
+pub fn accounts(books: Mill) -> Text {
+  delivered = books.shares_delivered()
+  var headings: List<Text> = ["kg", "delivered", "in vessels", "bottled"]
+  var columns: List<Shares> = [delivered, books.shares_held(), books.shares_bottled()]
+  for kind in LossKind.all {
+    headings.push(kind.name)
+    columns.push(books.shares_lost(kind))
+  }
+
+  rounded = columns.map(column => column.rounded_weights())
+  var rows: List<List<Text>> = [headings]
+  for grower in delivered.growers() {
+    rows.push([grower] + rounded.map(weights => grower_weight(weights, grower)))
+  }
+
+  rows.push([Text("total")] + columns.map(column => "{column.weight}"))
+  unicode.format_table(rows, [unicode.Align.left] + List.filled(columns.size, unicode.Align.right))
+}
