@@ -1,0 +1,224 @@
+// Compares the mill with a plain model of the spec, which has no graph. The model keeps the exact
+// grams of every delivery in every place, and moves them as each event happens.
+import big { Nat }
+import ./mill { Delivery, LossKind, Mill, Operation, Step }
+import ./shares { Shares }
+import ./weight { Kg, PositiveWeight }
+
+data Ratio { top: Nat, bottom: Nat }
+
+fn ratio(top: Int, bottom: Int = 1) -> Ratio {
+  reduced(Nat.from_u64(u64(top)), Nat.from_u64(u64(bottom)))
+}
+
+fn reduced(top: Nat, bottom: Nat) -> Ratio {
+  common = top.gcd(bottom)
+  Ratio { top: quotient(top, common), bottom: quotient(bottom, common) }
+}
+
+fn quotient(a: Nat, b: Nat) -> Nat { a.div_rem(b)?.quotient else panic("b isn't zero") }
+
+fn Ratio.times(self, other: Ratio) -> Ratio {
+  reduced(@top.mul(other.top), @bottom.mul(other.bottom))
+}
+
+fn Ratio.plus(self, other: Ratio) -> Ratio {
+  reduced(@top.mul(other.bottom).add(other.top.mul(@bottom)), @bottom.mul(other.bottom))
+}
+
+// Some fruit or oil, with the grams that came from each ticket.
+data Stuff { grams: Int = 0, by_ticket: Map<Text, Ratio> = Map() }
+
+fn Stuff.part(self, grams: Int) -> Stuff {
+  var part = Stuff { grams }
+  if grams == 0 { return part }
+  for ticket, amount in @by_ticket { part.by_ticket[ticket] = amount.times(ratio(grams, @grams)) }
+  part
+}
+
+fn Stuff.add(edit self, more: Stuff) {
+  @grams += more.grams
+  for ticket, amount in more.by_ticket {
+    @by_ticket[ticket] = amount.plus(@by_ticket.get(ticket) else ratio(0))
+  }
+}
+
+fn together(places: Map<Text, Stuff>) -> Stuff {
+  var all = Stuff {}
+  for _, stuff in places { all.add(stuff) }
+  all
+}
+
+data Model {
+  grower_of: Map<Text, Text> = Map(),
+  delivered: Stuff = Stuff {},
+  vessels: Map<Text, Stuff> = Map(),
+  lots: Map<Text, Stuff> = Map(),
+  losses: Map<Text, Stuff> = Map(),
+}
+
+fn Model.held_in(self, vessel: Str) -> Int { @vessels.get(vessel)?.grams else 0 }
+
+fn Model.deliver(edit self, delivery: Delivery) {
+  grams = delivery.weight.units
+  fruit = Stuff { grams, by_ticket: Map.of_pairs([(delivery.ticket, ratio(grams))]) }
+  @grower_of[delivery.ticket] = delivery.grower
+  @delivered.add(fruit)
+  @vessels.get_or_insert(delivery.into, Stuff {}).add(fruit)
+}
+
+// Returns false if the step is refused.
+fn Model.apply(edit self, step: Step) -> Bool {
+  if step.draws.any((vessel, weight) => weight.units > @held_in(vessel)) { return false }
+  if step.draws.values().sum() != step.oil + step.loss { return false }
+  if step.operation == :bottle and step.oil == 0 { return false }
+
+  var drawn = Stuff {}
+  for vessel, weight in step.draws {
+    drawn.add(@vessels[vessel].part(weight.units))
+    @vessels[vessel] = @vessels[vessel].part(@held_in(vessel) - weight.units)
+  }
+
+  loss = match step.operation {
+    :press => "pulp"
+    :rack => "sediment"
+    :blend | :bottle => "spillage"
+  }
+
+  @losses.get_or_insert(loss, Stuff {}).add(drawn.part(step.loss.units))
+  edit places = if step.operation == :bottle { @lots } else { @vessels }
+  places.get_or_insert(step.into, Stuff {}).add(drawn.part(step.oil.units))
+  true
+}
+
+fn Model.expect_shares(self, actual: Shares?, stuff: Stuff) {
+  var fractions = Map<Text, Ratio>()
+  for ticket, grams in stuff.by_ticket {
+    grower = @grower_of[ticket]
+    fractions[grower] = grams.times(ratio(1, stuff.grams)).plus(fractions.get(grower) else ratio(0))
+  }
+
+  expect (actual?.weight.units else 0) == stuff.grams
+  found = actual else return
+  expect found.growers() == fractions.keys().sorted()
+  for grower, share in fractions {
+    expect "{found.fraction(grower)}" == "{share.top}/{share.bottom}"
+  }
+}
+
+fn Model.expect_same_as(self, books: Mill) {
+  for name, stuff in @lots { @expect_shares(books.shares_of_lot(name), stuff) }
+  for name, stuff in @vessels { @expect_shares(books.shares_of_vessel(name), stuff) }
+  @expect_shares(books.shares_delivered(), @delivered)
+  @expect_shares(books.shares_held(), together(@vessels))
+  @expect_shares(books.shares_bottled(), together(@lots))
+  for kind in LossKind.all {
+    @expect_shares(books.shares_lost(kind), @losses.get(kind.name) else Stuff {})
+  }
+
+  for ticket, _ in @grower_of {
+    found = books.trace(ticket) else panic("it was delivered")
+    expect found.lots.map(lot => (lot.name, lot.weight.units)) == places_with(@lots, ticket)
+    expect found.vessels.map(vessel => (vessel.name, vessel.weight.units))
+      == places_with(@vessels, ticket).sorted()
+  }
+}
+
+fn places_with(places: Map<Text, Stuff>, ticket: Str) -> List<(Text, Int)> {
+  places.filter_map((name, stuff) => if stuff.by_ticket.has(ticket) {
+    (name, stuff.grams)
+  } else {
+    none
+  })
+}
+
+// Amounts go by what a vessel holds, so that most steps are accepted and tanks are often emptied.
+type Grower = ana | ben | cleo
+type Vessel = Int where 1 <= it <= 3
+type Grams = Int where 1 <= it <= 1_000_000
+type Sevenths = Int where 0 <= it <= 7
+type Amount = everything | sevenths(Sevenths) | one_gram | one_gram_too_many
+type Draws = List<(Vessel, Amount)> where 1 <= it.size <= 3
+
+type Action =
+  | deliver(Grower, Grams, into: Vessel)
+  | step(Operation, Draws, into: Vessel, loss: Sevenths)
+  | unbalanced(Operation, Draws)
+
+fn Model.plan(self, operation: Operation, choices: Draws, into: Text, lost: Sevenths) -> Step {
+  var draws = Map<Text, PositiveWeight>()
+  for (number, amount) in choices {
+    vessel: Text = if operation == :press { "bin {number}" } else { "tank {number}" }
+    held = @held_in(vessel)
+    grams = match amount {
+      :everything => held
+      :sevenths(count) => held * count / 7
+      :one_gram => 1
+      :one_gram_too_many => held + 1
+    }
+
+    draws[vessel] = Kg.units(max(grams, 1))
+  }
+
+  drawn = draws.values().sum()
+  loss = Kg.units(drawn.units * lost / 7)
+  Step { operation, draws, into, oil: drawn - loss, loss }
+}
+
+fn run(actions: [Action]) {
+  var books = Mill.new(), model = Model {}
+  for at, action in actions {
+    step = match action {
+      :deliver(grower, grams, into) => {
+        delivery = Delivery {
+          ticket: "D{at}",
+          grower: grower.name,
+          weight: Kg.units(grams),
+          into: "bin {into}",
+        }
+
+        books.deliver(delivery)
+        model.deliver(delivery)
+        continue
+      }
+      :step(:bottle, draws, _, loss) => model.plan(:bottle, draws, "L{at}", loss)
+      :step(operation, draws, into, loss) => model.plan(operation, draws, "tank {into}", loss)
+      :unbalanced(operation, draws) => Step {
+        ..model.plan(operation, draws, "spare", 0),
+        loss: 0.001,
+      }
+    }
+
+    if model.apply(step) { books.apply(step) } else { expect books.apply(step) fails _ }
+  }
+
+  model.expect_same_as(books)
+}
+
+test "the mill agrees with the model" (actions: List<Action>) {
+  // The mill starts with something in every vessel, or few steps would get past the first check.
+  opening: List<Action> = [
+    :deliver(:ana, 100_003, 1),
+    :deliver(:ben, 70_001, 2),
+    :deliver(:cleo, 50_000, 3),
+    :step(:press, [(1, :sevenths(3))], 1, 5),
+    :step(:press, [(2, :sevenths(4))], 2, 5),
+    :step(:press, [(3, :sevenths(5))], 3, 5),
+  ]
+
+  run(opening + actions)
+}
+
+test "the mill agrees with the model through a long season, in which no tank is emptied" {
+  var actions = List<Action>()
+  for day in 0..30 {
+    (today, tomorrow) = (day % 3 + 1, (day + 1) % 3 + 1)
+    actions.push(:deliver(Grower.all[day * day % 7 % 3], 10_007 + 911 * day, 1))
+    actions.push(:step(:press, [(1, :sevenths(6))], today, 5))
+    actions.push(:step(:rack, [(today, :sevenths(3))], tomorrow, 1))
+    actions.push(:step(:blend, [(today, :sevenths(1)), (tomorrow, :sevenths(2))], today, 1))
+    actions.push(:step(:bottle, [(tomorrow, :sevenths(2))], 1, day % 2))
+  }
+
+  run(actions)
+}
