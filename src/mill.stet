@@ -76,6 +76,10 @@ spec fn total_held(vessels: Map<Text, Contents>) -> Kg {
   vessels.values().sum(contents => contents.portion.weight)
 }
 
+spec fn weight_in(vessels: Map<Text, Contents>, vessel: Str) -> Kg {
+  vessels.get(vessel)?.portion.weight else 0
+}
+
 pub fn Mill.new() -> Mill { Mill {} }
 
 // Returns what a vessel holds now. One that was never named is empty.
@@ -90,8 +94,22 @@ pub fn Mill.lost(self, kind: LossKind) -> Kg {
   @losses.filter(loss => loss.kind == kind).sum(loss => loss.portion.weight)
 }
 
+// The totals that a caller sees add up.
+pub proof fn totals_balance(mill: Mill) {
+  claim mill.delivered
+    == mill.held() + mill.bottled() + mill.lost(:pulp) + mill.lost(:sediment) + mill.lost(:spillage)
+}
+
 pub fn Mill.deliver(edit self, delivery: Delivery) fails Refusal {
   claim if fails { identical(self, old self) }
+
+  claim if succeeds { @delivered == old @delivered + delivery.weight }
+  claim if succeeds {
+    every name: Text {
+      poured = if name == delivery.into { delivery.weight } else { 0 }
+      @held_in(name) == (old self).held_in(name) + poured
+    }
+  }
 
   if @deliveries.has(delivery.ticket) { fail :ticket_taken(delivery.ticket) }
   @check_material(delivery.into, :fruit)
@@ -105,14 +123,28 @@ pub fn Mill.deliver(edit self, delivery: Delivery) fails Refusal {
 pub fn Mill.apply(edit self, step: Step) fails Refusal {
   claim if fails { identical(self, old self) }
 
-  @check(step)
+  // A step is accepted exactly when it balances, overdraws nothing and makes sense.
+  claim succeeds == (old self).allows(step)
 
-  var drawn: Portion? = none
-  for vessel, weight in step.draws {
-    drawn = @lineage.mix(drawn, draw(edit @vessels, vessel, weight))
+  // Each vessel goes down by what's drawn from it, and up by what's poured in.
+  claim if succeeds {
+    every name: Text {
+      poured = if step.operation != :bottle and name == step.into { step.oil } else { 0 }
+      @held_in(name) == (old self).held_in(name) - (step.draws.get(name) else 0) + poured
+    }
   }
 
-  batch = drawn?.batch else panic("the step was checked")
+  // Nothing is booked but the step's own loss and lot.
+  claim @delivered == old @delivered
+  claim if succeeds {
+    every kind: LossKind {
+      @lost(kind) == (old self).lost(kind) + if kind == step.operation.loss { step.loss } else { 0 }
+    }
+  }
+
+  @check(step)
+
+  batch = draw_all(edit @vessels, edit @lineage, step.draws).batch
 
   // The loss and the oil are the same batch, so each grower has the same share of both. The loss
   // comes off before the oil meets whatever is already in its vessel.
@@ -129,8 +161,27 @@ pub fn Mill.apply(edit self, step: Step) fails Refusal {
   }
 }
 
+spec fn Mill.allows(self, step: Step) -> Bool {
+  is_balanced = step.draws.values().sum() == step.oil + step.loss
+  is_in_stock = every name, wanted in step.draws {
+    @vessels.get(name) is some(contents)
+      and contents.material == step.operation.input
+      and wanted <= contents.portion.weight
+  }
+
+  has_a_place = if step.operation == :bottle {
+    step.oil > 0 and not @lots.has(step.into)
+  } else {
+    @vessels.get(step.into)?.material != :fruit
+  }
+
+  step.draws.size > 0 and is_balanced and is_in_stock and has_a_place
+}
+
 // Every reason to refuse a step is here, so that none is found once the books have begun to change.
 fn Mill.check(self, step: Step) fails Refusal {
+  claim succeeds == @allows(step)
+
   if step.draws.is_empty() { fail :nothing_drawn }
   for vessel, wanted in step.draws {
     @check_material(vessel, step.operation.input)
@@ -154,6 +205,34 @@ fn Mill.check_material(self, vessel: Str, wanted: Material) fails Refusal {
   if @vessels.get(vessel) is some(contents) and contents.material != wanted {
     fail :wrong_material(vessel, contents.material, wanted)
   }
+}
+
+// Returns the mixture of all that's drawn.
+fn draw_all(
+  edit vessels: Map<Text, Contents>,
+  edit lineage: Lineage,
+  draws: Map<Text, PositiveWeight>,
+) -> Portion {
+  claim result.weight == draws.values().sum()
+  claim total_held(vessels) == total_held(old vessels) - result.weight
+  claim every name: Text {
+    weight_in(vessels, name) == weight_in(old vessels, name) - (draws.get(name) else 0)
+  }
+
+  var drawn: Portion? = none
+  for vessel, weight in draws {
+    invariant (drawn?.weight else 0)
+      == draws.values().sum() - _rest.entry_list().sum(entry => entry.value)
+    invariant total_held(vessels) == total_held(old vessels) - (drawn?.weight else 0)
+    invariant every name: Text {
+      weight_in(vessels, name)
+        == weight_in(old vessels, name) - if _rest.has(name) { 0 } else { draws.get(name) else 0 }
+    }
+
+    drawn = lineage.mix(drawn, draw(edit vessels, vessel, weight))
+  }
+
+  drawn else panic("the step was checked")
 }
 
 fn draw(edit vessels: Map<Text, Contents>, vessel: Str, weight: PositiveWeight) -> Portion {
