@@ -17,11 +17,43 @@ pub type Lineage { batches: List<Batch> = [] }
     if batch is :mixed(first, second) { first.batch < at and second.batch < at }
   }
 
+// Whether any of the batch `source` is in the batch `at`.
+pub spec fn Lineage.contains(self, at: Int, source: Int) -> Bool { descends(@batches, at, source) }
+
+spec fn descends(batches: [Batch], at: Int, source: Int) -> Bool {
+  claim if result { source <= at }
+  decreases at
+
+  if at == source { return true }
+  batches.get(at) is :mixed(first, second)
+    and first.batch < at
+    and second.batch < at
+    and (descends(batches, first.batch, source) or descends(batches, second.batch, source))
+}
+
+// Whether `earlier` has only been added to, so that its batches still contain just what they did.
+pub spec fn Lineage.extends(self, earlier: Lineage) -> Bool {
+  @size() >= earlier.size() and every at: Int, source: Int {
+    if at < earlier.size() { @contains(at, source) == earlier.contains(at, source) }
+  }
+}
+
+proof fn new_batch_changes_no_other(batches: [Batch], added: Batch, at: Int, source: Int) {
+  about descends(batches + [added], at, source)
+  claim if at < batches.size {
+    descends(batches + [added], at, source) == descends(batches, at, source)
+  }
+}
+
 pub fn Lineage.new() -> Lineage { Lineage {} }
 
 pub fn Lineage.size(self) -> Size { @batches.size }
 
 pub fn Lineage.add_delivery(edit self, grower: Str, weight: PositiveWeight) -> Portion {
+  claim @extends(old self), @size() == (old self).size() + 1
+  claim result == Portion { batch: (old self).size(), weight }
+  claim every source: Int { @contains(result.batch, source) == (source == result.batch) }
+
   @batches.push(:delivered(grower))
   Portion { batch: @batches.size - 1, weight }
 }
@@ -29,6 +61,14 @@ pub fn Lineage.add_delivery(edit self, grower: Str, weight: PositiveWeight) -> P
 // Returns what a vessel holds once `added` is poured in with what it held, if anything.
 pub fn Lineage.mix(edit self, held: Portion?, added: Portion) -> Portion {
   require added.batch < @size(), if held is some(portion) { portion.batch < @size() }
+
+  claim @extends(old self), result.batch < @size()
+  claim result.weight == (held?.weight else 0) + added.weight
+  claim every source in 0..(old self).size() {
+    @contains(result.batch, source)
+      == (@contains(added.batch, source)
+        or (held is some(portion) and @contains(portion.batch, source)))
+  }
 
   first = held else return added
   @batches.push(:mixed(first, added))
@@ -38,6 +78,9 @@ pub fn Lineage.mix(edit self, held: Portion?, added: Portion) -> Portion {
 // Says of each batch whether any of `source` is in it. No amount is worked out, so there's nothing
 // that dilution could round away.
 pub fn Lineage.reached_by(self, source: Size) -> List<Bool> {
+  claim result.size == @size()
+  claim every at, is_reached in result { is_reached == @contains(at, source) }
+
   var reached = List<Bool>()
   for at, batch in @batches {
     inherits = batch is :mixed(first, second) and (reached[first.batch] or reached[second.batch])

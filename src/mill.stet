@@ -72,6 +72,31 @@ pub type Mill {
       + @lots.values().sum(lot => lot.weight)
       + @losses.sum(loss => loss.portion.weight)
 
+  // Everything is of a batch that's in the graph.
+  claim every _, delivery in @deliveries { delivery.batch < @lineage.size() }
+  claim every _, lot in @lots { lot.batch < @lineage.size() }
+  claim are_known(@vessels, @lineage)
+
+spec fn are_known(vessels: Map<Text, Contents>, lineage: Lineage) -> Bool {
+  every _, contents in vessels { contents.portion.batch < lineage.size() }
+}
+
+spec fn holds(vessels: Map<Text, Contents>, lineage: Lineage, vessel: Str, source: Int) -> Bool {
+  vessels.get(vessel) is some(contents) and lineage.contains(contents.portion.batch, source)
+}
+
+// Whether any of a delivery is in a vessel, or in a lot. The claims of `deliver` and `apply` say
+// how each event changes these, and those of `trace` say that it reports them.
+pub spec fn Mill.vessel_has(self, vessel: Str, ticket: Str) -> Bool {
+  @deliveries.get(ticket) is some(delivery) and holds(@vessels, @lineage, vessel, delivery.batch)
+}
+
+pub spec fn Mill.lot_has(self, lot: Str, ticket: Str) -> Bool {
+  @deliveries.get(ticket) is some(delivery)
+    and @lots.get(lot) is some(portion)
+    and @lineage.contains(portion.batch, delivery.batch)
+}
+
 spec fn total_held(vessels: Map<Text, Contents>) -> Kg {
   vessels.values().sum(contents => contents.portion.weight)
 }
@@ -111,6 +136,21 @@ pub fn Mill.deliver(edit self, delivery: Delivery) fails Refusal {
     }
   }
 
+  // The new delivery is in its vessel and nowhere else, and no other delivery moves.
+  claim every lot: Text, ticket: Text { @lot_has(lot, ticket) == (old self).lot_has(lot, ticket) }
+  claim if succeeds {
+    every name: Text, ticket: Text {
+      @vessel_has(name, ticket)
+        == ((old self).vessel_has(name, ticket)
+          or (name == delivery.into and ticket == delivery.ticket))
+    }
+  }
+
+  // No lot that's already bottled is blamed on it.
+  claim if succeeds {
+    every lot: Text { not @lot_has(lot, delivery.ticket) }
+  }
+
   if @deliveries.has(delivery.ticket) { fail :ticket_taken(delivery.ticket) }
   @check_material(delivery.into, :fruit)
   @delivered = Kg(@delivered).checked_add(delivery.weight) else fail :too_heavy
@@ -142,6 +182,24 @@ pub fn Mill.apply(edit self, step: Step) fails Refusal {
     }
   }
 
+  // The oil carries every delivery that was in any vessel that it came from, and no other. A vessel
+  // keeps what it had unless it's emptied, and a lot keeps it forever.
+  claim if succeeds {
+    every name: Text, ticket: Text {
+      was_emptied = step.draws.get(name) == (old self).held_in(name)
+      gained = step.operation != :bottle and name == step.into and (old self).carries(step, ticket)
+      @vessel_has(name, ticket)
+        == (gained or ((old self).vessel_has(name, ticket) and not was_emptied))
+    }
+  }
+
+  claim if succeeds {
+    every lot: Text, ticket: Text {
+      gained = step.operation == :bottle and lot == step.into and (old self).carries(step, ticket)
+      @lot_has(lot, ticket) == (gained or (old self).lot_has(lot, ticket))
+    }
+  }
+
   @check(step)
 
   batch = draw_all(edit @vessels, edit @lineage, step.draws).batch
@@ -159,6 +217,10 @@ pub fn Mill.apply(edit self, step: Step) fails Refusal {
   } else {
     pour(edit @vessels, edit @lineage, step.into, Contents { material: :oil, portion })
   }
+}
+
+spec fn Mill.carries(self, step: Step, ticket: Str) -> Bool {
+  step.oil > 0 and any name, _ in step.draws { @vessel_has(name, ticket) }
 }
 
 spec fn Mill.allows(self, step: Step) -> Bool {
@@ -207,12 +269,24 @@ fn Mill.check_material(self, vessel: Str, wanted: Material) fails Refusal {
   }
 }
 
+spec fn only_drawn_from(vessels: Map<Text, Contents>, before: Map<Text, Contents>) -> Bool {
+  every name, contents in vessels { before.get(name)?.portion.batch == contents.portion.batch }
+}
+
 // Returns the mixture of all that's drawn.
 fn draw_all(
   edit vessels: Map<Text, Contents>,
   edit lineage: Lineage,
   draws: Map<Text, PositiveWeight>,
 ) -> Portion {
+  proved require are_known(vessels, lineage)
+  claim lineage.extends(old lineage), result.batch < lineage.size()
+  claim only_drawn_from(vessels, old vessels)
+  claim every source in 0..(old lineage).size() {
+    lineage.contains(result.batch, source)
+      == any name, _ in draws { holds(old vessels, old lineage, name, source) }
+  }
+
   claim result.weight == draws.values().sum()
   claim total_held(vessels) == total_held(old vessels) - result.weight
   claim every name: Text {
@@ -221,6 +295,15 @@ fn draw_all(
 
   var drawn: Portion? = none
   for vessel, weight in draws {
+    invariant lineage.extends(old lineage),
+      if drawn is some(portion) { portion.batch < lineage.size() }
+    invariant only_drawn_from(vessels, old vessels)
+    invariant every source in 0..(old lineage).size() {
+      (drawn is some(portion) and lineage.contains(portion.batch, source)) == any name, _ in draws {
+        not _rest.has(name) and holds(old vessels, old lineage, name, source)
+      }
+    }
+
     invariant (drawn?.weight else 0)
       == draws.values().sum() - _rest.entry_list().sum(entry => entry.value)
     invariant total_held(vessels) == total_held(old vessels) - (drawn?.weight else 0)
@@ -262,19 +345,49 @@ pub data Holding { name: Text, weight: PositiveWeight }
 
 // Returns none if no delivery has this ticket.
 pub fn Mill.trace(self, ticket: Str) -> Trace? {
+  claim (result is none) == not @deliveries.has(ticket)
+  claim if result is some(found) {
+    every lot: Text { lists(found.lots, lot) == @lot_has(lot, ticket) }
+  }
+
+  claim if result is some(found) {
+    every name: Text { lists(found.vessels, name) == @vessel_has(name, ticket) }
+  }
+
   reached = @lineage.reached_by((try @deliveries.get(ticket)).batch)
-  var lots = List<Holding>(), vessels = List<Holding>()
-  for name, lot in @lots {
-    if reached[lot.batch] { lots.push(Holding { name, weight: lot.weight }) }
+  Trace { lots: lots_among(@lots, reached), vessels: vessels_among(@vessels, reached) }
+}
+
+fn lots_among(lots: Map<Text, Portion>, reached: [Bool]) -> List<Holding> {
+  claim every name: Text {
+    lists(result, name) == (lots.get(name) is some(lot) and reached.get(lot.batch) == true)
   }
 
-  for name, contents in @vessels {
-    portion = contents.portion
-    if reached[portion.batch] { vessels.push(Holding { name, weight: portion.weight }) }
+  var found = List<Holding>()
+  for name, lot in lots {
+    if reached[lot.batch] { found.push(Holding { name, weight: lot.weight }) }
   }
 
-  vessels.sort_by(vessel => vessel.name)
-  Trace { lots, vessels }
+  found
+}
+
+fn vessels_among(vessels: Map<Text, Contents>, reached: [Bool]) -> List<Holding> {
+  claim every name: Text {
+    lists(result, name)
+      == (vessels.get(name) is some(contents) and reached.get(contents.portion.batch) == true)
+  }
+
+  var found = List<Holding>()
+  for name in vessels.keys().sorted() {
+    portion = vessels[name].portion
+    if reached[portion.batch] { found.push(Holding { name, weight: portion.weight }) }
+  }
+
+  found
+}
+
+spec fn lists(holdings: [Holding], name: Str) -> Bool {
+  any holding in holdings { holding.name == name }
 }
 
 // Returns none if no lot has this number.
