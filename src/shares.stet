@@ -15,8 +15,20 @@ pub type Percent = Decimal(2)
 
 // A grower's share is their part divided by `whole`. Only growers who have a share are in `parts`.
 pub type Shares { pub readonly weight: Weight, parts: Map<Text, Nat>, whole: Nat }
+  claim @whole.value() == total_of(@parts)
 
-pub fn Shares.new(weight: Weight, take parts: Map<Text, Nat>) -> Shares {
+pub spec fn total_of(parts: Map<Text, Nat>) -> Int { parts.values().sum(part => part.value()) }
+
+pub spec fn part_of(parts: Map<Text, Nat>, grower: Str) -> Int {
+  if parts.get(grower) is some(part) { part.value() } else { 0 }
+}
+
+// Whether the grower's share is exactly `numerator / denominator`.
+pub spec fn Shares.gives(self, grower: Str, numerator: Int, denominator: Int) -> Bool {
+  @whole.value() > 0 and part_of(@parts, grower) * denominator == numerator * @whole.value()
+}
+
+internal fn Shares.new(weight: Weight, take parts: Map<Text, Nat>) -> Shares {
   var whole = Nat.zero()
   for _, part in parts { whole = whole.add(part) }
   Shares { weight, parts, whole }
@@ -27,49 +39,69 @@ pub fn Shares.growers(self) -> List<Text> { @parts.keys().sorted() }
 
 // Returns the grower's exact share, which is 0/1 if they have none.
 pub fn Shares.fraction(self, grower: Str) -> Fraction {
+  claim if @parts.has(grower) and @whole.value() > 0 {
+    @gives(grower, result.numerator.value(), result.denominator.value())
+  }
+
   part = @parts.get(grower)
     else return Fraction { numerator: Nat.zero(), denominator: Nat.from_u64(1) }
   common = part.gcd(@whole)
   Fraction { numerator: divide_exactly(part, common), denominator: divide_exactly(@whole, common) }
 }
 
-// Returns each grower's weight to the gram. They add up to the whole weight.
+// Returns each grower's weight to the gram.
 pub fn Shares.rounded_weights(self) -> Map<Text, Kg> {
-  Map.of(@apportion(@weight.units), quota => (quota.grower, Kg.units(quota.units)))
+  claim if @parts.size > 0 { result.values().sum(weight => weight.units) == @weight.units }
+
+  @apportion(Kg(@weight))
 }
 
-// Returns each grower's share to a hundredth of a percent. They add up to 100.
+// Returns each grower's share to a hundredth of a percent.
 pub fn Shares.rounded_percents(self) -> Map<Text, Percent> {
-  Map.of(@apportion(Percent(100).units), quota => (quota.grower, Percent.units(quota.units)))
-}
-
-type Quota { grower: Text, units: Int, remainder: Nat }
-
-// Hands out whole units by the largest remainder method: everyone's share is rounded down, and the
-// units that are left go to those who lost most by that. A tie goes to the first name.
-fn Shares.apportion(self, units: Int) -> List<Quota> {
-  require units >= 0
-
-  var quotas = List<Quota>(), left = units
-  for grower, part in @parts {
-    division = part.mul(Nat.from_u64(u64(units))).div_rem(@whole) else panic("no part is zero")
-    rounded_down = Int(division.quotient.to_u64() else panic("no part is more than the whole"))
-    quotas.push(Quota { grower, units: rounded_down, remainder: division.remainder })
-    left -= rounded_down
+  claim if @parts.size > 0 {
+    result.values().sum(percent => percent.units) == Percent(100).units
   }
 
-  quotas.sort_with(has_priority)
-  for at in 0..left { quotas[at].units += 1 }
-  quotas
+  @apportion(Percent(100))
 }
 
-fn has_priority(a: Quota, b: Quota) -> Bool {
+type Shortfall { grower: Text, remainder: Nat }
+
+// Hands out a total by the largest remainder method: everyone's share is rounded down, and the
+// units that are left go to those who lost most by that. A tie goes to the first name.
+fn Shares.apportion<D: Decimal>(self, total: D) -> Map<Text, D> {
+  claim if @parts.size > 0 { result.values().sum(share => share.units) == total.units }
+
+  if @parts.is_empty() { return Map() }
+  var rounded = Map<Text, D>(), shortfalls = List<Shortfall>()
+  for grower, part in @parts {
+    division =
+      part.mul(Nat.from_u64(u64(total.units))).div_rem(@whole) else panic("no part is zero")
+    rounded[grower] =
+      D.units(Int(division.quotient.to_u64() else panic("no part exceeds the whole")))
+    shortfalls.push(Shortfall { grower, remainder: division.remainder })
+  }
+
+  shortfalls.sort_with(has_priority)
+  spare_units = Size(total.units - rounded.values().sum(share => share.units))
+  for at in 0..spare_units {
+    invariant rounded.values().sum(share => share.units) == total.units - spare_units + at
+
+    rounded[shortfalls[at].grower] += D.units(1)
+  }
+
+  rounded
+}
+
+fn has_priority(a: Shortfall, b: Shortfall) -> Bool {
   order = a.remainder.compare(b.remainder)
   order > 0 or (order == 0 and a.grower < b.grower)
 }
 
 // Panics rather than lose a remainder, since that would make a share wrong.
-pub fn divide_exactly(dividend: Nat, divisor: Nat) -> Nat {
+internal fn divide_exactly(dividend: Nat, divisor: Nat) -> Nat {
+  claim result.value() * divisor.value() == dividend.value(), divisor.value() > 0
+
   division = dividend.div_rem(divisor) else panic("the divisor isn't zero")
   if not division.remainder.is_zero() { panic("the divisor is a factor") }
   division.quotient

@@ -18,7 +18,10 @@ test "a tie goes to the first name" {
   expect ["Ana", "Ben", "Cleo"].map(grower => percents[grower]) == [33.34, 33.33, 33.33]
 }
 
-test "nothing is shared among nobody" { expect shares_of(0, []).rounded_weights().is_empty() }
+test "nothing is shared among nobody" {
+  expect shares_of(0, []).rounded_weights().is_empty()
+  expect shares_of(0, []).rounded_percents().is_empty()
+}
 
 test "rounded weights add up, and each is less than a gram out" (
   weight: Weight,
