@@ -3,8 +3,10 @@
 // A batch is either a delivery or a mixture of portions of two earlier batches. Drawing, pressing
 // and losing a part don't change what something is made of, so only mixing adds a node. Nodes never
 // change, so what's in a lot can't be affected by anything that happens after it's bottled.
+part proofs/lineage
+
 import big { Nat }
-import ./shares { Shares, divide_exactly }
+import ./shares { Shares, divide_exactly, part_of, total_of }
 import ./weight { PositiveWeight, Weight }
 
 // Batches are numbered from 0, in the order that they were made.
@@ -35,13 +37,6 @@ spec fn descends(batches: [Batch], at: Int, source: Int) -> Bool {
 pub spec fn Lineage.extends(self, earlier: Lineage) -> Bool {
   @size() >= earlier.size() and every at: Int, source: Int {
     if at < earlier.size() { @contains(at, source) == earlier.contains(at, source) }
-  }
-}
-
-proof fn new_batch_changes_no_other(batches: [Batch], added: Batch, at: Int, source: Int) {
-  about descends(batches + [added], at, source)
-  claim if at < batches.size {
-    descends(batches + [added], at, source) == descends(batches, at, source)
   }
 }
 
@@ -90,6 +85,53 @@ pub fn Lineage.reached_by(self, source: Size) -> List<Bool> {
   reached
 }
 
+// What "fully mixed" means. A grower's fraction of the batch `at` is `assay(…)[at] / scale(…)`,
+// where the scale is large enough to make every such numerator whole.
+spec fn assay(batches: [Batch], grower: Str) -> [Int] {
+  claim result.size == batches.size
+  claim mixes_by_weight(batches, result)
+  claim every at, batch in batches {
+    if batch is :delivered(name) {
+      result[at] == if name == grower { scale(batches) } else { 0 }
+    }
+  }
+
+  last = batches.last() else return []
+  earlier = batches[..batches.size - 1]
+  before = assay(earlier, grower)
+  match last {
+    :delivered(name) => before + [if name == grower { scale(earlier) } else { 0 }]
+    :mixed(first, second) => before.map(level => level * (first.weight.units + second.weight.units))
+      + [content(first, before) + content(second, before)]
+  }
+}
+
+spec fn scale(batches: [Batch]) -> Int {
+  claim result > 0
+
+  last = batches.last() else return 1
+  before = scale(batches[..batches.size - 1])
+  if last is :mixed(first, second) {
+    before * (first.weight.units + second.weight.units)
+  } else {
+    before
+  }
+}
+
+// Whether these levels of something, per gram of each batch, are kept by every mixing.
+spec fn mixes_by_weight(batches: [Batch], levels: [Int]) -> Bool {
+  every at, batch in batches {
+    if batch is :mixed(first, second) and first.batch < at and second.batch < at {
+      (levels.get(at) else 0) * (first.weight.units + second.weight.units)
+        == content(first, levels) + content(second, levels)
+    }
+  }
+}
+
+spec fn content(portion: Portion, levels: [Int]) -> Int {
+  portion.weight.units * (levels.get(portion.batch) else 0)
+}
+
 // Works out whose fruit these portions came from, taken together.
 //
 // It walks back from the newest batch. Each mixture passes its amount on to its two sources, in
@@ -97,25 +139,95 @@ pub fn Lineage.reached_by(self, source: Size) -> List<Bool> {
 // grams times one common denominator, which makes every division exact, with no fractions to
 // reduce.
 pub fn Lineage.shares(self, portions: [Portion]) -> Shares {
+  // A grower's share is the grams of theirs in the portions, over all of the grams.
+  claim every grower: Text {
+    theirs = portions.sum(portion => content(portion, assay(@batches, grower)))
+    all = scale(@batches) * portions.sum(portion => portion.weight.units)
+    result.exact_part(grower) * all == theirs * result.exact_whole()
+  }
+
+  claim (result.exact_whole() > 0) == (portions.size > 0)
+
   weights = weights_by_batch(portions, @size())
   denominator = @common_denominator(weights)
   var passed_on = List.filled(@size(), Nat.zero()), parts = Map<Text, Nat>()
-  for at, batch in reverse @batches {
-    // The amount is taken out of the list, since keeping every one would use far too much memory.
-    amount = replace(edit passed_on[at], Nat.zero()).add(denominator.mul(grams(weights[at])))
-    if amount.is_zero() { continue }
+  prove every grower: Text { amounts_content(passed_on, assay(@batches, grower)) == 0 } by {
+    nothing_has_no_content(passed_on, assay(@batches, grower))
+  }
 
-    match batch {
-      :delivered(grower) => parts[grower] = amount.add(parts.get(grower) else Nat.zero())
-      :mixed(first, second) => {
-        per_gram = divide_exactly(amount, grams(first.weight + second.weight))
-        pass_on(edit passed_on, first, per_gram)
-        pass_on(edit passed_on, second, per_gram)
-      }
+  for at in reverse 0..@size() {
+    invariant passed_on.size == @size(),
+      every later in at..@size() { passed_on[later].value() == 0 }
+    invariant passed_on.sum(amount => amount.value()) + total_of(parts)
+      == denominator.value() * weights[at..].sum(weight => weight.units)
+    invariant every grower: Text {
+      levels = assay(@batches, grower)
+      amounts_content(passed_on, levels) + part_of(parts, grower) * scale(@batches)
+        == denominator.value() * weights_content(weights, levels, at)
     }
+
+    @pass_back(at, denominator.mul(grams(weights[at])), edit passed_on, edit parts)
+  }
+
+  prove every grower: Text { amounts_content(passed_on, assay(@batches, grower)) == 0 } by {
+    nothing_has_no_content(passed_on, assay(@batches, grower))
+  }
+
+  prove every grower: Text {
+    levels = assay(@batches, grower)
+    weights_content(weights, levels, 0) == portions.sum(portion => content(portion, levels))
+  } by {
+    regrouping_keeps_content(portions, weights, assay(@batches, grower))
+  }
+
+  prove total_of(parts) == denominator.value() * portions.sum(portion => portion.weight.units)
+  prove every grower: Text {
+    part_of(parts, grower) * scale(@batches)
+      == denominator.value() * portions.sum(portion => content(portion, assay(@batches, grower)))
   }
 
   Shares.new(portions.sum(portion => portion.weight), parts)
+}
+
+// Takes what's been passed to a batch, plus `own`, one step nearer to the growers.
+fn Lineage.pass_back(
+  self,
+  at: Size,
+  own: Nat,
+  edit passed_on: List<Nat>,
+  edit parts: Map<Text, Nat>,
+) {
+  require at < @size(), passed_on.size == @size()
+  claim passed_on.size == @size(), passed_on[at].value() == 0
+  claim every later in at + 1..@size() { passed_on[later] == (old passed_on)[later] }
+  claim passed_on.sum(amount => amount.value()) + total_of(parts)
+    == (old passed_on).sum(amount => amount.value()) + total_of(old parts) + own.value()
+  claim every grower: Text {
+    levels = assay(@batches, grower)
+    amounts_content(passed_on, levels) + part_of(parts, grower) * scale(@batches)
+      == amounts_content(old passed_on, levels)
+        + part_of(old parts, grower) * scale(@batches)
+        + own.value() * levels[at]
+  }
+
+  // The amount is taken out of the list, since keeping every one would use far too much memory.
+  amount = replace(edit passed_on[at], Nat.zero()).add(own)
+  if amount.is_zero() { return }
+
+  match @batches[at] {
+    :delivered(grower) => parts[grower] = amount.add(parts.get(grower) else Nat.zero())
+    :mixed(first, second) => {
+      per_gram = divide_exactly(amount, grams(first.weight + second.weight))
+      prove every grower: Text {
+        levels = assay(@batches, grower)
+        amount.value() * levels[at]
+          == per_gram.value() * content(first, levels) + per_gram.value() * content(second, levels)
+      }
+
+      pass_on(edit passed_on, first, per_gram)
+      pass_on(edit passed_on, second, per_gram)
+    }
+  }
 }
 
 fn pass_on(edit amounts: List<Nat>, source: Portion, per_gram: Nat) {
@@ -123,6 +235,10 @@ fn pass_on(edit amounts: List<Nat>, source: Portion, per_gram: Nat) {
 }
 
 fn weights_by_batch(portions: [Portion], batch_count: Size) -> List<Weight> {
+  claim result.size == batch_count, every portion in portions { portion.batch < batch_count }
+  claim result.sum(weight => weight.units) == portions.sum(portion => portion.weight.units)
+  claim every at, weight in result { weight.units == grams_of_batch(portions, at) }
+
   var weights = List<Weight>.filled(batch_count, 0)
   for portion in portions { weights[portion.batch] += portion.weight }
   weights
@@ -131,6 +247,8 @@ fn weights_by_batch(portions: [Portion], batch_count: Size) -> List<Weight> {
 // Returns the product of the weights of all the mixtures that went into the batches that have a
 // weight here. No path back to a delivery passes a mixture twice, so none needs its factor twice.
 fn Lineage.common_denominator(self, weights: [Weight]) -> Nat {
+  claim result.value() > 0
+
   var is_needed = weights.map(weight => weight > 0), product = Nat.from_u64(1)
   for at, batch in reverse @batches {
     if is_needed[at] and batch is :mixed(first, second) {

@@ -23,12 +23,15 @@ pub spec fn part_of(parts: Map<Text, Nat>, grower: Str) -> Int {
   if parts.get(grower) is some(part) { part.value() } else { 0 }
 }
 
-// Whether the grower's share is exactly `numerator / denominator`.
-pub spec fn Shares.gives(self, grower: Str, numerator: Int, denominator: Int) -> Bool {
-  @whole.value() > 0 and part_of(@parts, grower) * denominator == numerator * @whole.value()
-}
+pub spec fn Shares.exact_whole(self) -> Int { @whole.value() }
+
+pub spec fn Shares.exact_part(self, grower: Str) -> Int { part_of(@parts, grower) }
 
 internal fn Shares.new(weight: Weight, take parts: Map<Text, Nat>) -> Shares {
+  claim result.weight == weight
+  claim result.exact_whole() == total_of(old parts)
+  claim every grower: Text { result.exact_part(grower) == part_of(old parts, grower) }
+
   var whole = Nat.zero()
   for _, part in parts { whole = whole.add(part) }
   Shares { weight, parts, whole }
@@ -40,7 +43,9 @@ pub fn Shares.growers(self) -> List<Text> { @parts.keys().sorted() }
 // Returns the grower's exact share, which is 0/1 if they have none.
 pub fn Shares.fraction(self, grower: Str) -> Fraction {
   claim if @parts.has(grower) and @whole.value() > 0 {
-    @gives(grower, result.numerator.value(), result.denominator.value())
+    denominator = result.denominator.value()
+    denominator > 0
+      and @exact_part(grower) * denominator == result.numerator.value() * @exact_whole()
   }
 
   part = @parts.get(grower)
