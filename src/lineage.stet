@@ -169,9 +169,7 @@ pub fn Lineage.shares(self, portions: [Portion]) -> Shares {
     @pass_back(at, denominator.mul(grams(weights[at])), edit passed_on, edit parts)
   }
 
-  prove every grower: Text { amounts_content(passed_on, assay(@batches, grower)) == 0 } by {
-    nothing_has_no_content(passed_on, assay(@batches, grower))
-  }
+  prove every grower: Text { amounts_content(passed_on, assay(@batches, grower)) == 0 }
 
   prove every grower: Text {
     levels = assay(@batches, grower)
