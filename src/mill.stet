@@ -128,6 +128,13 @@ pub proof fn totals_balance(mill: Mill) {
 pub fn Mill.deliver(edit self, delivery: Delivery) fails Refusal {
   claim if fails { identical(self, old self) }
 
+  // A delivery is accepted exactly when its ticket is new, it won't be tipped into oil, and the
+  // total can still be counted.
+  claim succeeds
+    == (not (old @deliveries).has(delivery.ticket)
+      and (old @vessels).get(delivery.into)?.material != :oil
+      and (old @delivered).units + delivery.weight.units <= Int.max_value())
+
   claim if succeeds { @delivered == old @delivered + delivery.weight }
   claim if succeeds {
     every name: Text {

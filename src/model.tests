@@ -165,8 +165,9 @@ fn Model.plan(self, operation: Operation, choices: Draws, into: Text, lost: Seve
   Step { operation, draws, into, oil: drawn - loss, loss }
 }
 
-fn run(actions: [Action]) {
-  var books = Mill.new(), model = Model {}
+// Returns how many of the steps were refused.
+fn run(actions: [Action]) -> Int {
+  var books = Mill.new(), model = Model {}, refusals = 0
   for at, action in actions {
     step = match action {
       :deliver(grower, grams, into) => {
@@ -189,10 +190,16 @@ fn run(actions: [Action]) {
       }
     }
 
-    if model.apply(step) { books.apply(step) } else { expect books.apply(step) fails _ }
+    if model.apply(step) {
+      books.apply(step)
+    } else {
+      expect books.apply(step) fails _
+      refusals += 1
+    }
   }
 
   model.expect_same_as(books)
+  refusals
 }
 
 test "the mill agrees with the model" (actions: List<Action>) {
@@ -206,7 +213,7 @@ test "the mill agrees with the model" (actions: List<Action>) {
     :step(:press, [(3, :sevenths(5))], 3, 5),
   ]
 
-  run(opening + actions)
+  _ = run(opening + actions)
 }
 
 test "the mill agrees with the model through a long season, in which no tank is emptied" {
@@ -220,5 +227,5 @@ test "the mill agrees with the model through a long season, in which no tank is 
     actions.push(:step(:bottle, [(tomorrow, :sevenths(2))], 1, day % 2))
   }
 
-  run(actions)
+  expect run(actions) == 0
 }
