@@ -16,7 +16,7 @@ pub type Mistake =
   | drawn_twice(vessel: Text)
   | refused(Refusal)
 
-Mistake is Shown {
+pub Mistake is Shown {
   fn text(self) -> Text {
     match self {
       :not_utf8 => "the line isn't UTF-8"

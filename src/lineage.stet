@@ -146,6 +146,7 @@ pub fn Lineage.shares(self, portions: [Portion]) -> Shares {
     result.exact_part(grower) * all == theirs * result.exact_whole()
   }
 
+  claim result.weight == portions.sum(portion => portion.weight)
   claim (result.exact_whole() > 0) == (portions.size > 0)
 
   weights = weights_by_batch(portions, @size())

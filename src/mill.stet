@@ -37,7 +37,7 @@ pub type Refusal =
   | unbalanced(drawn: Weight, oil: Weight, loss: Weight)
   | too_heavy
 
-Refusal is Shown {
+pub Refusal is Shown {
   fn text(self) -> Text {
     match self {
       :ticket_taken(ticket) => "there's already a delivery with ticket {ticket}"
