@@ -20,3 +20,14 @@
 5. A trace names every lot that has any of the suspect delivery in it, however little.
 6. A trace names no other lot, and so never one that was bottled before the delivery arrived.
 7. Rounding is only for display, and the rounded shares of a lot still add up to the lot.
+
+## Other rules that a user would notice
+- Names are compared exactly as they're written, so `ana` and `Ana` are two growers. A lot's number
+  is a name too, such as `2027-01`. Tickets, vessels and lots each have their own names.
+- A ticket or a lot's number is used once. A second bottling run needs a new number.
+- A vessel holds fruit or oil, and not both. Once it's empty, a later event may fill it with either.
+- A step may lose all that it draws, which is how a tank is written off, but a lot can't be empty.
+- A step may put its oil back in a tank that it drew from. It may name each source only once.
+- A step's loss falls on what it drew, and not on oil that's already in the vessel that it fills.
+- A weight that's finer than a gram is refused, and never rounded. So is a delivery that would take
+  the mill's total past 2^63 - 1 grams.
