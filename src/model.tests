@@ -132,23 +132,32 @@ fn places_with(places: Map<Text, Stuff>, ticket: Str) -> List<(Text, Int)> {
   })
 }
 
+// Names that look alike, so that any tidying of a name would run two of them together.
+const spellings: List<Text> = ["Inés", "inés", "Inés ", " Inés", "Ine\u{301}s", "Ines"]
+
 // Amounts go by what a vessel holds, so that most steps are accepted and tanks are often emptied.
-type Grower = ana | ben | cleo
-type Vessel = Int where 1 <= it <= 3
-type Grams = Int where 1 <= it <= 1_000_000
+type Name = Int where 0 <= it <= 5
 type Sevenths = Int where 0 <= it <= 7
 type Amount = everything | sevenths(Sevenths) | one_gram | one_gram_too_many
-type Draws = List<(Vessel, Amount)> where 1 <= it.size <= 3
+type Draws = List<(Name, Amount)> where 1 <= it.size <= 8
+
+// From a gram to far more than any mill weighs, while a season's total can still be counted.
+type Grams = Int where 1 <= it <= 1_000_000_000_000_000
 
 type Action =
-  | deliver(Grower, Grams, into: Vessel)
-  | step(Operation, Draws, into: Vessel, loss: Sevenths)
+  | deliver(grower: Name, Grams, into: Name)
+  | step(Operation, Draws, into: Name, loss: Sevenths)
   | unbalanced(Operation, Draws)
+
+// Returns a different name for each number. Neighbors differ only in their spelling.
+fn name_of(number: Int, kind: Str) -> Text {
+  spellings[number % spellings.size].replace("n", "n {kind} {number / spellings.size} ")
+}
 
 fn Model.plan(self, operation: Operation, choices: Draws, into: Text, lost: Sevenths) -> Step {
   var draws = Map<Text, PositiveWeight>()
   for (number, amount) in choices {
-    vessel: Text = if operation == :press { "bin {number}" } else { "tank {number}" }
+    vessel = name_of(number, if operation == :press { "bin" } else { "tank" })
     held = @held_in(vessel)
     grams = match amount {
       :everything => held
@@ -165,67 +174,98 @@ fn Model.plan(self, operation: Operation, choices: Draws, into: Text, lost: Seve
   Step { operation, draws, into, oil: drawn - loss, loss }
 }
 
-// Returns how many of the steps were refused.
-fn run(actions: [Action]) -> Int {
-  var books = Mill.new(), model = Model {}, refusals = 0
-  for at, action in actions {
-    step = match action {
-      :deliver(grower, grams, into) => {
-        delivery = Delivery {
-          ticket: "D{at}",
-          grower: grower.name,
-          weight: Kg.units(grams),
-          into: "bin {into}",
-        }
+// The real books and the model, after the same events.
+data Season { books: Mill = Mill.new(), model: Model = Model {}, refusals: Int = 0 }
 
-        books.deliver(delivery)
-        model.deliver(delivery)
-        continue
-      }
-      :step(:bottle, draws, _, loss) => model.plan(:bottle, draws, "L{at}", loss)
-      :step(operation, draws, into, loss) => model.plan(operation, draws, "tank {into}", loss)
-      :unbalanced(operation, draws) => Step {
-        ..model.plan(operation, draws, "spare", 0),
-        loss: 0.001,
-      }
-    }
-
-    if model.apply(step) {
-      books.apply(step)
-    } else {
-      expect books.apply(step) fails _
-      refusals += 1
-    }
-  }
-
-  model.expect_same_as(books)
-  refusals
+fn Season.deliver(edit self, grower: Str, grams: Int, into: Str) {
+  ticket = name_of(@model.grower_of.size, "ticket")
+  delivery = Delivery { ticket, grower, weight: Kg.units(grams), into }
+  @books.deliver(delivery)
+  @model.deliver(delivery)
 }
 
-test "the mill agrees with the model" (actions: List<Action>) {
-  // The mill starts with something in every vessel, or few steps would get past the first check.
-  opening: List<Action> = [
-    :deliver(:ana, 100_003, 1),
-    :deliver(:ben, 70_001, 2),
-    :deliver(:cleo, 50_000, 3),
-    :step(:press, [(1, :sevenths(3))], 1, 5),
-    :step(:press, [(2, :sevenths(4))], 2, 5),
-    :step(:press, [(3, :sevenths(5))], 3, 5),
-  ]
+fn Season.apply(edit self, step: Step) {
+  if @model.apply(step) {
+    @books.apply(step)
+  } else {
+    expect @books.apply(step) fails _
+    @refusals += 1
+  }
+}
 
-  _ = run(opening + actions)
+fn Season.act(edit self, action: Action) {
+  match action {
+    :deliver(grower, grams, into) => @deliver(spellings[grower], grams, name_of(into, "bin"))
+    :step(operation, draws, into, loss) => {
+      place = if operation == :bottle {
+        name_of(@model.lots.size, "lot")
+      } else {
+        name_of(into, "tank")
+      }
+
+      @apply(@model.plan(operation, draws, place, loss))
+    }
+    :unbalanced(operation, draws) =>
+      @apply(Step { ..@model.plan(operation, draws, "spare", 0), loss: 0.001 })
+  }
+}
+
+// The mill starts with a different grower's fruit or oil in each vessel, or few steps would get
+// past the first check.
+fn season_of(actions: [Action]) -> Season {
+  var season = Season {}
+  for name in 0..spellings.size {
+    season.act(:deliver(name, 100_003 * 10.pow(name), name))
+    season.act(:step(:press, [(name, :sevenths(3))], name, 5))
+  }
+
+  for action in actions { season.act(action) }
+  season
+}
+
+fn Season.expect_agreement(self) { @model.expect_same_as(@books) }
+
+test "the mill agrees with the model" (actions: List<Action>) {
+  set_time_limit(120s)
+  season_of(actions).expect_agreement()
 }
 
 test "the mill agrees with the model through a long season, in which no tank is emptied" {
   var actions = List<Action>()
   for day in 0..30 {
-    (today, tomorrow) = (day % 3 + 1, (day + 1) % 3 + 1)
-    actions.push(:deliver(Grower.all[day * day % 7 % 3], 10_007 + 911 * day, 1))
-    actions.push(:step(:press, [(1, :sevenths(6))], today, 5))
+    (today, tomorrow) = (day % 3, (day + 1) % 3)
+    actions.push(:deliver(day * day % 7 % 3, 10_007 + 911 * day, 0))
+    actions.push(:step(:press, [(0, :sevenths(6))], today, 5))
     actions.push(:step(:rack, [(today, :sevenths(3))], tomorrow, 1))
     actions.push(:step(:blend, [(today, :sevenths(1)), (tomorrow, :sevenths(2))], today, 1))
-    actions.push(:step(:bottle, [(tomorrow, :sevenths(2))], 1, day % 2))
+    actions.push(:step(:bottle, [(tomorrow, :sevenths(2))], 0, day % 2))
   }
 
-  expect run(actions) == 0
+  season = season_of(actions)
+  expect season.refusals == 0
+  season.expect_agreement()
+}
+
+test "the mill agrees with the model when a step draws tonnes from each of many vessels" {
+  operation = each(Operation.all)
+  count = each(4, 40)
+  var season = Season {}, draws = Map<Text, PositiveWeight>()
+  for at in 0..count {
+    season.deliver("G{at}", 200_000_000 + 7_919 * at, "bin {at}")
+    fruit = Map<Text, PositiveWeight>.of_pairs([("bin {at}", 150_000)])
+    season.apply(Step {
+      operation: :press,
+      draws: fruit,
+      into: "tank {at}",
+      oil: 30_000,
+      loss: 120_000,
+    })
+
+    draws[if operation == :press { "bin {at}" } else { "tank {at}" }] = Kg(25_000 + at)
+  }
+
+  oil = draws.values().sum() - 1_234.567
+  season.apply(Step { operation, draws, into: "tank 1", oil, loss: 1_234.567 })
+  expect season.refusals == 0
+  season.expect_agreement()
 }
