@@ -1,5 +1,6 @@
 // These tests run the real main on a simulated machine.
 import server/scenarios { CommandResult, run_command, write_file }
+import ./model { Action, season_of }
 
 const harvest: Str = embed "../examples/harvest.txt"
 const unpressed = "deliver 1 from Ana into bin ticket D1\n"
@@ -93,6 +94,33 @@ test "a share that's too small to show is still listed" with scenarios {
   })
 }
 
+test "a share's weight and its percent are each rounded by themselves" with scenarios {
+  with_tool(() => {
+    write_file(
+      "drop",
+      """
+        deliver 0.001 from Ana into bin ticket D1
+        deliver 0.099 from Ben into bin ticket D2
+        press 0.1 from bin into T1 oil 0.1
+        bottle 0.01 from T1 into vial oil 0.01
+        deliver 1000 from Ben into bin ticket D3
+        press 1000 from bin into T1 oil 1000
+        bottle 1000.09 from T1 into drum oil 1000.09
+        """,
+    )
+    expect run_command("shares drop vial") == prints("""
+      Ana    <0.001 kg    1.00%
+      Ben     0.010 kg   99.00%
+      total   0.010 kg  100.00%
+      """)
+    expect run_command("shares drop drum") == prints("""
+      Ana       0.001 kg   <0.01%
+      Ben    1000.089 kg  100.00%
+      total  1000.090 kg  100.00%
+      """)
+  })
+}
+
 test "accounts shows where each grower's fruit is" with scenarios {
   with_tool(() => {
     expect run_command("accounts harvest") == prints("""
@@ -107,5 +135,20 @@ test "accounts shows where each grower's fruit is" with scenarios {
       kg     delivered  in vessels  bottled   pulp  sediment  spillage
       total      0.000       0.000    0.000  0.000     0.000     0.000
       """)
+  })
+}
+
+test "every command prints what the model says" (actions: List<Action>) with scenarios {
+  set_time_limit(120s)
+
+  // It ends by bottling from every tank that has oil, so that there are lots to ask about.
+  season = season_of(
+    actions + List.filled_by(6, tank => Action.step(:bottle, [(tank, :sevenths(2))], 0, 1))
+  )
+  with_tool(() => {
+    write_file("season", season.file)
+    for (command, output) in season.model.answers("season") {
+      expect run_command(command) == CommandResult { stdout: output }
+    }
   })
 }

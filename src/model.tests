@@ -1,6 +1,8 @@
 // Compares the mill with a plain model of the spec, which has no graph. The model keeps the exact
 // grams of every delivery in every place, and moves them as each event happens.
 import big { Nat }
+import shlex
+import unicode
 import ./mill { Delivery, LossKind, Mill, Operation, Step }
 import ./shares { Shares }
 import ./weight { Kg, PositiveWeight }
@@ -26,6 +28,10 @@ fn Ratio.plus(self, other: Ratio) -> Ratio {
   reduced(@top.mul(other.bottom).add(other.top.mul(@bottom)), @bottom.mul(other.bottom))
 }
 
+fn Ratio.exceeds(self, other: Ratio) -> Bool {
+  @top.mul(other.bottom).compare(other.top.mul(@bottom)) > 0
+}
+
 // Some fruit or oil, with the grams that came from each ticket.
 data Stuff { grams: Int = 0, by_ticket: Map<Text, Ratio> = Map() }
 
@@ -49,7 +55,7 @@ fn together(places: Map<Text, Stuff>) -> Stuff {
   all
 }
 
-data Model {
+pub data Model {
   grower_of: Map<Text, Text> = Map(),
   delivered: Stuff = Stuff {},
   vessels: Map<Text, Stuff> = Map(),
@@ -67,6 +73,12 @@ fn Model.deliver(edit self, delivery: Delivery) {
   @vessels.get_or_insert(delivery.into, Stuff {}).add(fruit)
 }
 
+table loss_name(operation: Operation) -> Str {
+  :press            => "pulp"
+  :rack             => "sediment"
+  :blend or :bottle => "spillage"
+}
+
 // Returns false if the step is refused.
 fn Model.apply(edit self, step: Step) -> Bool {
   if step.draws.any((vessel, weight) => weight.units > @held_in(vessel)) { return false }
@@ -79,25 +91,24 @@ fn Model.apply(edit self, step: Step) -> Bool {
     @vessels[vessel] = @vessels[vessel].part(@held_in(vessel) - weight.units)
   }
 
-  loss = match step.operation {
-    :press => "pulp"
-    :rack => "sediment"
-    :blend | :bottle => "spillage"
-  }
-
-  @losses.get_or_insert(loss, Stuff {}).add(drawn.part(step.loss.units))
+  @losses.get_or_insert(loss_name(step.operation), Stuff {}).add(drawn.part(step.loss.units))
   edit places = if step.operation == :bottle { @lots } else { @vessels }
   places.get_or_insert(step.into, Stuff {}).add(drawn.part(step.oil.units))
   true
 }
 
-fn Model.expect_shares(self, actual: Shares?, stuff: Stuff) {
+fn Model.fractions(self, stuff: Stuff) -> Map<Text, Ratio> {
   var fractions = Map<Text, Ratio>()
   for ticket, grams in stuff.by_ticket {
     grower = @grower_of[ticket]
     fractions[grower] = grams.times(ratio(1, stuff.grams)).plus(fractions.get(grower) else ratio(0))
   }
 
+  fractions
+}
+
+fn Model.expect_shares(self, actual: Shares?, stuff: Stuff) {
+  fractions = @fractions(stuff)
   expect (actual?.weight.units else 0) == stuff.grams
   found = actual else return
   expect found.growers() == fractions.keys().sorted()
@@ -132,19 +143,123 @@ fn places_with(places: Map<Text, Stuff>, ticket: Str) -> List<(Text, Int)> {
   })
 }
 
+// Rounds everyone down, and adds a unit for the few who lost the most by that.
+fn rounded(fractions: Map<Text, Ratio>, total: Int) -> Map<Text, Int> {
+  var units = Map<Text, Int>(), lost = Map<Text, Ratio>()
+  for grower, share in fractions {
+    exact = share.times(ratio(total))
+    division = exact.top.div_rem(exact.bottom) else panic("the bottom isn't zero")
+    units[grower] = Int(division.quotient.to_u64() else panic("it's at most the total"))
+    lost[grower] = reduced(division.remainder, exact.bottom)
+  }
+
+  spare = total - units.values().sum()
+  for grower, mine in lost {
+    ahead =
+      lost.count((other, theirs) => { theirs.exceeds(mine) or (theirs == mine and other < grower) })
+    if ahead < spare { units[grower] += 1 }
+  }
+
+  units
+}
+
+fn kg(grams: Int) -> Text { "{grams / 1000}.{(grams % 1000).zero_pad(3)}" }
+
+fn Model.weight_cell(self, stuff: Stuff, grower: Str) -> Text {
+  grams = rounded(@fractions(stuff), stuff.grams).get(grower) else return "0.000"
+  if grams == 0 { "<0.001" } else { kg(grams) }
+}
+
+// The columns of `accounts`, which are the rows of `check`.
+fn Model.headed_totals(self) -> List<(Text, Stuff)> {
+  var totals: List<(Text, Stuff)> = [
+    ("delivered", @delivered),
+    ("in vessels", together(@vessels)),
+    ("bottled", together(@lots)),
+  ]
+  for kind in ["pulp", "sediment", "spillage"] {
+    totals.push((kind, @losses.get(kind) else Stuff {}))
+  }
+
+  totals
+}
+
+fn Model.printed_check(self) -> Text {
+  rows: List<List<Text>> =
+    @headed_totals().map(((heading, stuff)) => [heading, "{kg(stuff.grams)} kg"])
+  unicode.format_table(rows, [:left, :right])
+}
+
+fn Model.printed_accounts(self) -> Text {
+  totals = @headed_totals()
+  var rows: List<List<Text>> = [[Text("kg")] + totals.map(total => total.0)]
+  for grower in Set.of(@grower_of.values()).keys().sorted() {
+    rows.push([grower] + totals.map(total => @weight_cell(total.1, grower)))
+  }
+
+  rows.push([Text("total")] + totals.map(total => kg(total.1.grams)))
+  unicode.format_table(rows, [:left, :right, :right, :right, :right, :right, :right])
+}
+
+fn Model.printed_shares(self, lot: Stuff) -> Text {
+  percents = rounded(@fractions(lot), 10_000)
+  var rows = List<List<Text>>()
+  for grower in percents.keys().sorted() {
+    units = percents[grower]
+    percent: Text = if units == 0 { "<0.01" } else { "{units / 100}.{(units % 100).zero_pad(2)}" }
+    rows.push([grower, "{@weight_cell(lot, grower)} kg", "{percent}%"])
+  }
+
+  rows.push(["total", "{kg(lot.grams)} kg", "100.00%"])
+  unicode.format_table(rows, [:left, :right, :right])
+}
+
+fn Model.printed_fractions(self, lot: Stuff) -> Text {
+  shares = @fractions(lot)
+  rows: List<List<Text>> =
+    shares.keys().sorted().map(name => [name, "{shares[name].top}/{shares[name].bottom}"])
+  unicode.format_table(rows, [:left, :left])
+}
+
+fn printed_places(kind: Str, places: [(Text, Int)]) -> Text {
+  if places.is_empty() { return "no {kind} has any of it\n" }
+  rows: List<List<Text>> = places.map(((name, grams)) => ["{kind} {name}", "{kg(grams)} kg"])
+  unicode.format_table(rows, [:left, :right])
+}
+
+// Returns every command that can be asked of these events, and what it should print.
+pub fn Model.answers(self, file: Str) -> List<(Text, Text)> {
+  var answers: List<(Text, Text)> = [
+    ("check {file}", @printed_check()),
+    ("accounts {file}", @printed_accounts()),
+  ]
+  for name, lot in @lots {
+    answers.push(("shares {file} {shlex.quote(name)}", @printed_shares(lot)))
+    answers.push(("shares {file} {shlex.quote(name)} --exact", @printed_fractions(lot)))
+  }
+
+  for ticket, _ in @grower_of {
+    lots = printed_places("lot", places_with(@lots, ticket))
+    vessels = printed_places("vessel", places_with(@vessels, ticket).sorted())
+    answers.push(("trace {file} {shlex.quote(ticket)}", lots + vessels))
+  }
+
+  answers
+}
+
 // Names that look alike, so that any tidying of a name would run two of them together.
 const spellings: List<Text> = ["Inés", "inés", "Inés ", " Inés", "Ine\u{301}s", "Ines"]
 
 // Amounts go by what a vessel holds, so that most steps are accepted and tanks are often emptied.
 type Name = Int where 0 <= it <= 5
 type Sevenths = Int where 0 <= it <= 7
-type Amount = everything | sevenths(Sevenths) | one_gram | one_gram_too_many
+pub type Amount = everything | sevenths(Sevenths) | one_gram | one_gram_too_many
 type Draws = List<(Name, Amount)> where 1 <= it.size <= 8
 
 // From a gram to far more than any mill weighs, while a season's total can still be counted.
 type Grams = Int where 1 <= it <= 1_000_000_000_000_000
 
-type Action =
+pub type Action =
   | deliver(grower: Name, Grams, into: Name)
   | step(Operation, Draws, into: Name, loss: Sevenths)
   | unbalanced(Operation, Draws)
@@ -175,22 +290,36 @@ fn Model.plan(self, operation: Operation, choices: Draws, into: Text, lost: Seve
 }
 
 // The real books and the model, after the same events.
-data Season { books: Mill = Mill.new(), model: Model = Model {}, refusals: Int = 0 }
+pub data Season {
+  books: Mill = Mill.new(),
+  model: Model = Model {},
+  file: Text = "",  // the events that were accepted
+  refusals: Int = 0,
+}
 
 fn Season.deliver(edit self, grower: Str, grams: Int, into: Str) {
   ticket = name_of(@model.grower_of.size, "ticket")
   delivery = Delivery { ticket, grower, weight: Kg.units(grams), into }
   @books.deliver(delivery)
   @model.deliver(delivery)
+  words = shlex.join(["deliver", kg(grams), "from", grower, "into", into, "ticket", ticket])
+  @file.add("{words}\n")
 }
 
 fn Season.apply(edit self, step: Step) {
   if @model.apply(step) {
     @books.apply(step)
+    @file.add(line_for(step))
   } else {
     expect @books.apply(step) fails _
     @refusals += 1
   }
+}
+
+fn line_for(step: Step) -> Text {
+  draws = step.draws.map((vessel, weight) => "{kg(weight.units)} from {shlex.quote(vessel)}")
+  output = "oil {kg(step.oil.units)} {loss_name(step.operation)} {kg(step.loss.units)}"
+  "{step.operation.name} {draws.join(" and ")} into {shlex.quote(step.into)} {output}\n"
 }
 
 fn Season.act(edit self, action: Action) {
@@ -212,7 +341,7 @@ fn Season.act(edit self, action: Action) {
 
 // The mill starts with a different grower's fruit or oil in each vessel, or few steps would get
 // past the first check.
-fn season_of(actions: [Action]) -> Season {
+pub fn season_of(actions: [Action]) -> Season {
   var season = Season {}
   for name in 0..spellings.size {
     season.act(:deliver(name, 100_003 * 10.pow(name), name))
