@@ -7,6 +7,7 @@ type Event = delivery(Delivery) | step(Step)
 
 pub type Mistake =
   | not_utf8
+  | stray_return
   | open_quote
   | blank_word
   | unknown_event(word: Text)
@@ -20,6 +21,7 @@ pub Mistake is Shown {
   fn text(self) -> Text {
     match self {
       :not_utf8 => "the line isn't UTF-8"
+      :stray_return => "the line has a carriage return in it (end each line with LF or CR LF)"
       :open_quote => "a quote isn't closed (write a name such as O'Brien in double quotes)"
       :blank_word => "a name is blank"
       :unknown_event(word) => "{word} isn't deliver, press, blend, rack or bottle"
@@ -59,6 +61,10 @@ fn replay_line(edit books: Mill, line: [u8]) fails Mistake {
 // Returns none for a line that's blank or only a comment.
 fn parse(line: [u8]) -> Event? fails Mistake {
   text = line.utf8() else fail :not_utf8
+
+  // If a file's lines end with CR alone, its first comment would hide every later event.
+  if text.has('\r') { fail :stray_return }
+
   words = shlex.split(text, skip_comments: true) else fail :open_quote
   if words.any(word => word.is_blank()) { fail :blank_word }
 

@@ -27,6 +27,12 @@ test "comments, blank lines, CR LF and a byte-order mark are skipped" {
   expect replay("").delivered == 0
 }
 
+test "a comment can't hide the events after a lone carriage return" {
+  before = each("# Tuesday", "rack 1 from T1 into T2 oil 1 # cloudy")
+  expect complaint("{before}\rbottle 1 from T1 into L1 oil 1\r")
+    == "3: the line has a carriage return in it (end each line with LF or CR LF)"
+}
+
 test "a weight is never rounded or guessed" {
   word = each("1.0005", "-1", "1,5", "1,000", "5kg", "NaN", "99999999999999999999")
   expect complaint("deliver {word} from Ana into hopper ticket D2")
