@@ -85,37 +85,38 @@ pub fn Lineage.reached_by(self, source: Size) -> List<Bool> {
   reached
 }
 
-// What "fully mixed" means. A grower's fraction of the batch `at` is `assay(…)[at] / scale(…)`,
-// where the scale is large enough to make every such numerator whole.
-spec fn assay(batches: [Batch], grower: Str) -> [Int] {
-  claim result.size == batches.size
-  claim mixes_by_weight(batches, result)
-  claim every at, batch in batches {
-    if batch is :delivered(name) {
-      result[at] == if name == grower { scale(batches) } else { 0 }
-    }
-  }
+// Follows one grower's fruit. Their fraction of the batch `at` is `levels[at] / scale`, where the
+// scale is any number that's large enough to make every level whole.
+pub spec data Assay { grower: Text, scale: Int, levels: [Int] }
 
-  last = batches.last() else return []
-  earlier = batches[..batches.size - 1]
-  before = assay(earlier, grower)
-  match last {
-    :delivered(name) => before + [if name == grower { scale(earlier) } else { 0 }]
-    :mixed(first, second) => before.map(level => level * (first.weight.units + second.weight.units))
-      + [content(first, before) + content(second, before)]
+pub spec fn Assay.level(self, batch: Int) -> Int { @levels.get(batch) else 0 }
+
+// The grower's grams in a portion, times the scale.
+pub spec fn Assay.theirs(self, portion: Portion) -> Int { content(portion, @levels) }
+
+// Whether these shares give the grower exactly `theirs / scale` grams.
+pub spec fn Assay.matches(self, shares: Shares, theirs: Int) -> Bool {
+  (shares.exact_whole() > 0) == (shares.weight > 0)
+    and shares.exact_part(@grower) * @scale * shares.weight.units == theirs * shares.exact_whole()
+    and if shares.weight == 0 { theirs == 0 }
+}
+
+// What "fully mixed" means: a delivery is all its grower's, and a mixture has all that went into
+// it. An assay that fits the graph also fits each earlier state of it, so one can follow a whole
+// season.
+pub spec fn Lineage.fits(self, assay: Assay) -> Bool {
+  assay.scale > 0 and mixes_by_weight(@batches, assay.levels) and every at, batch in @batches {
+    if batch is :delivered(name) {
+      assay.level(at) == if name == assay.grower { assay.scale } else { 0 }
+    }
   }
 }
 
-spec fn scale(batches: [Batch]) -> Int {
-  claim result > 0
+// Every grower has an assay that fits, so a claim about all that fit leaves nobody out.
+pub spec fn Lineage.assay_of(self, grower: Text) -> Assay {
+  claim @fits(result), result.grower == grower
 
-  last = batches.last() else return 1
-  before = scale(batches[..batches.size - 1])
-  if last is :mixed(first, second) {
-    before * (first.weight.units + second.weight.units)
-  } else {
-    before
-  }
+  Assay { grower, scale: scale(@batches), levels: levels_of(@batches, grower) }
 }
 
 // Whether these levels of something, per gram of each batch, are kept by every mixing.
@@ -140,10 +141,10 @@ spec fn content(portion: Portion, levels: [Int]) -> Int {
 // reduce.
 pub fn Lineage.shares(self, portions: [Portion]) -> Shares {
   // A grower's share is the grams of theirs in the portions, over all of the grams.
-  claim every grower: Text {
-    theirs = portions.sum(portion => content(portion, assay(@batches, grower)))
-    all = scale(@batches) * portions.sum(portion => portion.weight.units)
-    result.exact_part(grower) * all == theirs * result.exact_whole()
+  claim every assay: Assay {
+    if @fits(assay) {
+      assay.matches(result, portions.sum(portion => assay.theirs(portion)))
+    }
   }
 
   claim result.weight == portions.sum(portion => portion.weight)
@@ -152,8 +153,8 @@ pub fn Lineage.shares(self, portions: [Portion]) -> Shares {
   weights = weights_by_batch(portions, @size())
   denominator = @common_denominator(weights)
   var passed_on = List.filled(@size(), Nat.zero()), parts = Map<Text, Nat>()
-  prove every grower: Text { amounts_content(passed_on, assay(@batches, grower)) == 0 } by {
-    nothing_has_no_content(passed_on, assay(@batches, grower))
+  prove every assay: Assay { amounts_content(passed_on, assay.levels) == 0 } by {
+    nothing_has_no_content(passed_on, assay.levels)
   }
 
   for at in reverse 0..@size() {
@@ -161,28 +162,32 @@ pub fn Lineage.shares(self, portions: [Portion]) -> Shares {
       every later in at..@size() { passed_on[later].value() == 0 }
     invariant passed_on.sum(amount => amount.value()) + total_of(parts)
       == denominator.value() * weights[at..].sum(weight => weight.units)
-    invariant every grower: Text {
-      levels = assay(@batches, grower)
-      amounts_content(passed_on, levels) + part_of(parts, grower) * scale(@batches)
-        == denominator.value() * weights_content(weights, levels, at)
+    invariant every assay: Assay {
+      if @fits(assay) {
+        amounts_content(passed_on, assay.levels) + part_of(parts, assay.grower) * assay.scale
+          == denominator.value() * weights_content(weights, assay.levels, at)
+      }
     }
 
     @pass_back(at, denominator.mul(grams(weights[at])), edit passed_on, edit parts)
   }
 
-  prove every grower: Text { amounts_content(passed_on, assay(@batches, grower)) == 0 }
+  prove every assay: Assay { amounts_content(passed_on, assay.levels) == 0 } by {
+    nothing_has_no_content(passed_on, assay.levels)
+  }
 
-  prove every grower: Text {
-    levels = assay(@batches, grower)
-    weights_content(weights, levels, 0) == portions.sum(portion => content(portion, levels))
+  prove every assay: Assay {
+    weights_content(weights, assay.levels, 0) == portions.sum(portion => assay.theirs(portion))
   } by {
-    regrouping_keeps_content(portions, weights, assay(@batches, grower))
+    regrouping_keeps_content(portions, weights, assay.levels)
   }
 
   prove total_of(parts) == denominator.value() * portions.sum(portion => portion.weight.units)
-  prove every grower: Text {
-    part_of(parts, grower) * scale(@batches)
-      == denominator.value() * portions.sum(portion => content(portion, assay(@batches, grower)))
+  prove every assay: Assay {
+    if @fits(assay) {
+      part_of(parts, assay.grower) * assay.scale
+        == denominator.value() * portions.sum(portion => assay.theirs(portion))
+    }
   }
 
   Shares.new(portions.sum(portion => portion.weight), parts)
@@ -201,12 +206,13 @@ fn Lineage.pass_back(
   claim every later in at + 1..@size() { passed_on[later] == (old passed_on)[later] }
   claim passed_on.sum(amount => amount.value()) + total_of(parts)
     == (old passed_on).sum(amount => amount.value()) + total_of(old parts) + own.value()
-  claim every grower: Text {
-    levels = assay(@batches, grower)
-    amounts_content(passed_on, levels) + part_of(parts, grower) * scale(@batches)
-      == amounts_content(old passed_on, levels)
-        + part_of(old parts, grower) * scale(@batches)
-        + own.value() * levels[at]
+  claim every assay: Assay {
+    if @fits(assay) {
+      amounts_content(passed_on, assay.levels) + part_of(parts, assay.grower) * assay.scale
+        == amounts_content(old passed_on, assay.levels)
+          + part_of(old parts, assay.grower) * assay.scale
+          + own.value() * assay.level(at)
+    }
   }
 
   // The amount is taken out of the list, since keeping every one would use far too much memory.
@@ -217,10 +223,11 @@ fn Lineage.pass_back(
     :delivered(grower) => parts[grower] = amount.add(parts.get(grower) else Nat.zero())
     :mixed(first, second) => {
       per_gram = divide_exactly(amount, grams(first.weight + second.weight))
-      prove every grower: Text {
-        levels = assay(@batches, grower)
-        amount.value() * levels[at]
-          == per_gram.value() * content(first, levels) + per_gram.value() * content(second, levels)
+      prove every assay: Assay {
+        if @fits(assay) {
+          amount.value() * assay.level(at)
+            == per_gram.value() * assay.theirs(first) + per_gram.value() * assay.theirs(second)
+        }
       }
 
       pass_on(edit passed_on, first, per_gram)

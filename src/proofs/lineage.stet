@@ -9,6 +9,38 @@ proof fn new_batch_changes_no_other(batches: [Batch], added: Batch, at: Int, sou
   }
 }
 
+// The levels of one assay that fits. Its scale is the product of the weights of all the mixtures.
+spec fn levels_of(batches: [Batch], grower: Str) -> [Int] {
+  claim result.size == batches.size
+  claim mixes_by_weight(batches, result)
+  claim every at, batch in batches {
+    if batch is :delivered(name) {
+      result[at] == if name == grower { scale(batches) } else { 0 }
+    }
+  }
+
+  last = batches.last() else return []
+  earlier = batches[..batches.size - 1]
+  before = levels_of(earlier, grower)
+  match last {
+    :delivered(name) => before + [if name == grower { scale(earlier) } else { 0 }]
+    :mixed(first, second) => before.map(level => level * (first.weight.units + second.weight.units))
+      + [content(first, before) + content(second, before)]
+  }
+}
+
+spec fn scale(batches: [Batch]) -> Int {
+  claim result > 0
+
+  last = batches.last() else return 1
+  before = scale(batches[..batches.size - 1])
+  if last is :mixed(first, second) {
+    before * (first.weight.units + second.weight.units)
+  } else {
+    before
+  }
+}
+
 spec fn grams_of_batch(portions: [Portion], at: Int) -> Int {
   portions.sum(portion => if portion.batch == at { portion.weight.units } else { 0 })
 }
