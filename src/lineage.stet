@@ -35,9 +35,15 @@ spec fn descends(batches: [Batch], at: Int, source: Int) -> Bool {
 
 // Whether `earlier` has only been added to, so that its batches still contain just what they did.
 pub spec fn Lineage.extends(self, earlier: Lineage) -> Bool {
-  @size() >= earlier.size() and every at: Int, source: Int {
+  keeps_sources = every at: Int, source: Int {
     if at < earlier.size() { @contains(at, source) == earlier.contains(at, source) }
   }
+
+  keeps_shares = every assay: Assay {
+    if @fits(assay) { earlier.fits(assay) }
+  }
+
+  @size() >= earlier.size() and keeps_sources and keeps_shares
 }
 
 pub fn Lineage.new() -> Lineage { Lineage {} }
@@ -48,6 +54,11 @@ pub fn Lineage.add_delivery(edit self, grower: Str, weight: PositiveWeight) -> P
   claim @extends(old self), @size() == (old self).size() + 1
   claim result == Portion { batch: (old self).size(), weight }
   claim every source: Int { @contains(result.batch, source) == (source == result.batch) }
+  claim every assay: Assay {
+    if @fits(assay) {
+      assay.theirs(result) == assay.theirs_delivered(grower, weight)
+    }
+  }
 
   @batches.push(:delivered(grower))
   Portion { batch: @batches.size - 1, weight }
@@ -63,6 +74,12 @@ pub fn Lineage.mix(edit self, held: Portion?, added: Portion) -> Portion {
     @contains(result.batch, source)
       == (@contains(added.batch, source)
         or (held is some(portion) and @contains(portion.batch, source)))
+  }
+
+  claim every assay: Assay {
+    if @fits(assay) {
+      assay.theirs(result) == assay.theirs_if_any(held) + assay.theirs(added)
+    }
   }
 
   first = held else return added
@@ -93,6 +110,15 @@ pub spec fn Assay.level(self, batch: Int) -> Int { @levels.get(batch) else 0 }
 
 // The grower's grams in a portion, times the scale.
 pub spec fn Assay.theirs(self, portion: Portion) -> Int { content(portion, @levels) }
+
+pub spec fn Assay.theirs_if_any(self, portion: Portion?) -> Int {
+  if portion is some(found) { @theirs(found) } else { 0 }
+}
+
+// The same for a delivery, which is all theirs or not theirs at all.
+pub spec fn Assay.theirs_delivered(self, grower: Str, weight: PositiveWeight) -> Int {
+  if grower == @grower { weight.units * @scale } else { 0 }
+}
 
 // Whether these shares give the grower exactly `theirs / scale` grams.
 pub spec fn Assay.matches(self, shares: Shares, theirs: Int) -> Bool {

@@ -1,5 +1,5 @@
 // The books of an olive mill. Record each delivery and each step, in the order that they happened.
-import ./lineage { Lineage, Portion }
+import ./lineage { Assay, Lineage, Portion }
 import ./shares { Shares }
 import ./weight { Kg, PositiveWeight, Weight }
 
@@ -105,6 +105,44 @@ spec fn weight_in(vessels: Map<Text, Contents>, vessel: Str) -> Kg {
   vessels.get(vessel)?.portion.weight else 0
 }
 
+// An assay follows one grower's fruit. The terms below are that grower's grams in each place, times
+// the assay's scale. The claims of `deliver` and `apply` say how each event changes them, and those
+// of the `shares_` methods say that they report them.
+pub spec fn Mill.fits(self, assay: Assay) -> Bool { @lineage.fits(assay) }
+
+pub spec fn Mill.theirs_in_vessel(self, vessel: Str, assay: Assay) -> Int {
+  theirs_in(@vessels, vessel, assay)
+}
+
+pub spec fn Mill.theirs_in_lot(self, lot: Str, assay: Assay) -> Int {
+  assay.theirs_if_any(@lots.get(lot))
+}
+
+pub spec fn Mill.theirs_delivered(self, assay: Assay) -> Int {
+  @deliveries.values().sum(delivery => assay.theirs(delivery))
+}
+
+pub spec fn Mill.theirs_lost(self, kind: LossKind, assay: Assay) -> Int {
+  @losses.sum(loss => if loss.kind == kind { assay.theirs(loss.portion) } else { 0 })
+}
+
+spec fn theirs_in(vessels: Map<Text, Contents>, vessel: Str, assay: Assay) -> Int {
+  assay.theirs_if_any(vessels.get(vessel)?.portion)
+}
+
+// What's theirs in each gram of a vessel, which is fully mixed.
+spec fn level_in(vessels: Map<Text, Contents>, vessel: Str, assay: Assay) -> Int {
+  if vessels.get(vessel) is some(contents) { assay.level(contents.portion.batch) } else { 0 }
+}
+
+spec fn theirs_drawn(
+  vessels: Map<Text, Contents>,
+  draws: Map<Text, PositiveWeight>,
+  assay: Assay,
+) -> Int {
+  draws.entry_list().sum(entry => entry.value.units * level_in(vessels, entry.key, assay))
+}
+
 pub fn Mill.new() -> Mill { Mill {} }
 
 // Returns what a vessel holds now. One that was never named is empty.
@@ -158,6 +196,24 @@ pub fn Mill.deliver(edit self, delivery: Delivery) fails Refusal {
     every lot: Text { not @lot_has(lot, delivery.ticket) }
   }
 
+  // All of it is credited to its grower, under exactly the name that was given, and in its vessel.
+  // Nobody's fruit changes anywhere else.
+  claim every assay: Assay {
+    if @fits(assay) { (old self).fits(assay) }
+  }
+
+  claim identical(@lots, old @lots), identical(@losses, old @losses)
+  claim if succeeds {
+    every assay: Assay, name: Text {
+      if @fits(assay) {
+        theirs = assay.theirs_delivered(delivery.grower, delivery.weight)
+        poured = if name == delivery.into { theirs } else { 0 }
+        @theirs_delivered(assay) == (old self).theirs_delivered(assay) + theirs
+          and @theirs_in_vessel(name, assay) == (old self).theirs_in_vessel(name, assay) + poured
+      }
+    }
+  }
+
   if @deliveries.has(delivery.ticket) { fail :ticket_taken(delivery.ticket) }
   @check_material(delivery.into, :fruit)
   @delivered = Kg(@delivered).checked_add(delivery.weight) else fail :too_heavy
@@ -207,14 +263,68 @@ pub fn Mill.apply(edit self, step: Step) fails Refusal {
     }
   }
 
+  // A draw takes each grower's part of the vessel in proportion, and the oil and the loss each get
+  // their part of all that was drawn in proportion.
+  claim every assay: Assay {
+    if @fits(assay) { (old self).fits(assay) }
+  }
+
+  claim identical(@deliveries, old @deliveries)
+  claim if succeeds {
+    every assay: Assay, name: Text {
+      if @fits(assay) {
+        drawn = (step.draws.get(name) else 0).units * level_in(old @vessels, name, assay)
+        poured = @theirs_in_vessel(name, assay) - ((old self).theirs_in_vessel(name, assay) - drawn)
+        oil = if step.operation != :bottle and name == step.into { step.oil } else { 0 }
+        (old self).is_fair_part(poured, oil, step, assay)
+      }
+    }
+  }
+
+  claim if succeeds {
+    every assay: Assay, lot: Text {
+      if @fits(assay) {
+        bottled = @theirs_in_lot(lot, assay) - (old self).theirs_in_lot(lot, assay)
+        oil = if step.operation == :bottle and lot == step.into { step.oil } else { 0 }
+        (old self).is_fair_part(bottled, oil, step, assay)
+      }
+    }
+  }
+
+  claim if succeeds {
+    every assay: Assay, kind: LossKind {
+      if @fits(assay) {
+        borne = @theirs_lost(kind, assay) - (old self).theirs_lost(kind, assay)
+        loss = if kind == step.operation.loss { step.loss } else { 0 }
+        (old self).is_fair_part(borne, loss, step, assay)
+      }
+    }
+  }
+
   @check(step)
 
   batch = draw_all(edit @vessels, edit @lineage, step.draws).batch
+  prove every assay: Assay, weight: Kg {
+    if @fits(assay) {
+      (old self).is_fair_part(weight.units * assay.level(batch), weight, step, assay)
+    }
+  } by {
+    prove if @fits(assay) {
+      assay.level(batch) * (step.oil.units + step.loss.units)
+        == theirs_drawn(old @vessels, step.draws, assay)
+    }
+  }
 
   // The loss and the oil are the same batch, so each grower has the same share of both. The loss
   // comes off before the oil meets whatever is already in its vessel.
   if step.loss > 0 {
     @losses.push(Loss { kind: step.operation.loss, portion: Portion { batch, weight: step.loss } })
+  }
+
+  prove every assay: Assay, kind: LossKind {
+    loss = if kind == step.operation.loss { step.loss } else { 0 }
+    @theirs_lost(kind, assay) - (old self).theirs_lost(kind, assay)
+      == loss.units * assay.level(batch)
   }
 
   if step.oil == 0 { return }
@@ -224,6 +334,13 @@ pub fn Mill.apply(edit self, step: Step) fails Refusal {
   } else {
     pour(edit @vessels, edit @lineage, step.into, Contents { material: :oil, portion })
   }
+}
+
+// Whether `theirs` is the same fraction of `weight` as the grower has of all that the step draws.
+spec fn Mill.is_fair_part(self, theirs: Int, weight: Kg, step: Step, assay: Assay) -> Bool {
+  opaque
+  theirs * (step.oil.units + step.loss.units)
+    == weight.units * theirs_drawn(@vessels, step.draws, assay)
 }
 
 spec fn Mill.carries(self, step: Step, ticket: Str) -> Bool {
@@ -300,6 +417,18 @@ fn draw_all(
     weight_in(vessels, name) == weight_in(old vessels, name) - (draws.get(name) else 0)
   }
 
+  claim every assay: Assay {
+    if lineage.fits(assay) {
+      assay.theirs(result) == theirs_drawn(old vessels, draws, assay)
+    }
+  }
+
+  claim every assay: Assay, name: Text {
+    theirs_in(vessels, name, assay)
+      == theirs_in(old vessels, name, assay)
+        - (draws.get(name) else 0).units * level_in(old vessels, name, assay)
+  }
+
   var drawn: Portion? = none
   for vessel, weight in draws {
     invariant lineage.extends(old lineage),
@@ -317,6 +446,14 @@ fn draw_all(
     invariant every name: Text {
       weight_in(vessels, name)
         == weight_in(old vessels, name) - if _rest.has(name) { 0 } else { draws.get(name) else 0 }
+    }
+
+    invariant every assay: Assay {
+      if lineage.fits(assay) {
+        assay.theirs_if_any(drawn)
+          == theirs_drawn(old vessels, draws, assay) - _rest.entry_list()
+            .sum(entry => entry.value.units * level_in(old vessels, entry.key, assay))
+      }
     }
 
     drawn = lineage.mix(drawn, draw(edit vessels, vessel, weight))
@@ -338,6 +475,13 @@ fn draw(edit vessels: Map<Text, Contents>, vessel: Str, weight: PositiveWeight) 
 }
 
 fn pour(edit vessels: Map<Text, Contents>, edit lineage: Lineage, vessel: Str, added: Contents) {
+  claim every assay: Assay, name: Text {
+    if lineage.fits(assay) {
+      poured = if name == vessel { assay.theirs(added.portion) } else { 0 }
+      theirs_in(vessels, name, assay) == theirs_in(old vessels, name, assay) + poured
+    }
+  }
+
   portion = lineage.mix(vessels.get(vessel)?.portion, added.portion)
   vessels[vessel] = Contents { ..added, portion }
 }
