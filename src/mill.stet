@@ -110,6 +110,13 @@ spec fn weight_in(vessels: Map<Text, Contents>, vessel: Str) -> Kg {
 // of the `shares_` methods say that they report them.
 pub spec fn Mill.fits(self, assay: Assay) -> Bool { @lineage.fits(assay) }
 
+// Every grower has an assay that fits, so a claim about all that fit leaves nobody out.
+pub spec fn Mill.assay_of(self, grower: Text) -> Assay {
+  claim @fits(result), result.grower == grower
+
+  @lineage.assay_of(grower)
+}
+
 pub spec fn Mill.theirs_in_vessel(self, vessel: Str, assay: Assay) -> Int {
   theirs_in(@vessels, vessel, assay)
 }
@@ -122,12 +129,22 @@ pub spec fn Mill.theirs_delivered(self, assay: Assay) -> Int {
   @deliveries.values().sum(delivery => assay.theirs(delivery))
 }
 
+pub spec fn Mill.theirs_held(self, assay: Assay) -> Int { theirs_in_all(@vessels, assay) }
+
+pub spec fn Mill.theirs_bottled(self, assay: Assay) -> Int {
+  @lots.values().sum(lot => assay.theirs(lot))
+}
+
 pub spec fn Mill.theirs_lost(self, kind: LossKind, assay: Assay) -> Int {
   @losses.sum(loss => if loss.kind == kind { assay.theirs(loss.portion) } else { 0 })
 }
 
 spec fn theirs_in(vessels: Map<Text, Contents>, vessel: Str, assay: Assay) -> Int {
   assay.theirs_if_any(vessels.get(vessel)?.portion)
+}
+
+spec fn theirs_in_all(vessels: Map<Text, Contents>, assay: Assay) -> Int {
+  vessels.values().sum(contents => assay.theirs(contents.portion))
 }
 
 // What's theirs in each gram of a vessel, which is fully mixed.
@@ -242,6 +259,13 @@ pub fn Mill.apply(edit self, step: Step) fails Refusal {
   claim if succeeds {
     every kind: LossKind {
       @lost(kind) == (old self).lost(kind) + if kind == step.operation.loss { step.loss } else { 0 }
+    }
+  }
+
+  claim if succeeds {
+    every lot: Text {
+      is_filled = step.operation == :bottle and lot == step.into
+      @lots.get(lot)?.weight == if is_filled { step.oil } else { (old @lots).get(lot)?.weight }
     }
   }
 
@@ -542,23 +566,71 @@ spec fn lists(holdings: [Holding], name: Str) -> Bool {
 }
 
 // Returns none if no lot has this number.
-pub fn Mill.shares_of_lot(self, lot: Str) -> Shares? { @lineage.shares([try @lots.get(lot)]) }
+pub fn Mill.shares_of_lot(self, lot: Str) -> Shares? {
+  claim result?.weight == @lots.get(lot)?.weight
+  claim every assay: Assay {
+    if @fits(assay) and result is some(shares) { assay.matches(shares, @theirs_in_lot(lot, assay)) }
+  }
+
+  @lineage.shares([try @lots.get(lot)])
+}
 
 // Returns none if the vessel is empty.
 pub fn Mill.shares_of_vessel(self, vessel: Str) -> Shares? {
+  claim if result is some(shares) {
+    shares.weight == @held_in(vessel) > 0
+  } else {
+    @held_in(vessel) == 0
+  }
+
+  claim every assay: Assay {
+    if @fits(assay) and result is some(shares) {
+      assay.matches(shares, @theirs_in_vessel(vessel, assay))
+    }
+  }
+
   @lineage.shares([try @vessels.get(vessel)?.portion])
 }
 
 // These four account for each grower's fruit: their part of what was delivered is exactly their
 // part of what's held, plus their parts of what's bottled and of each kind of loss.
-pub fn Mill.shares_delivered(self) -> Shares { @lineage.shares(@deliveries.values()) }
+pub fn Mill.shares_delivered(self) -> Shares {
+  claim result.weight == @delivered
+  claim every assay: Assay {
+    if @fits(assay) { assay.matches(result, @theirs_delivered(assay)) }
+  }
+
+  @lineage.shares(@deliveries.values())
+}
 
 pub fn Mill.shares_held(self) -> Shares {
+  claim result.weight == @held()
+  claim every assay: Assay {
+    if @fits(assay) { assay.matches(result, @theirs_held(assay)) }
+  }
+
   @lineage.shares(@vessels.values().map(contents => contents.portion))
 }
 
-pub fn Mill.shares_bottled(self) -> Shares { @lineage.shares(@lots.values()) }
+pub fn Mill.shares_bottled(self) -> Shares {
+  claim result.weight == @bottled()
+  claim every assay: Assay {
+    if @fits(assay) { assay.matches(result, @theirs_bottled(assay)) }
+  }
+
+  @lineage.shares(@lots.values())
+}
 
 pub fn Mill.shares_lost(self, kind: LossKind) -> Shares {
-  @lineage.shares(@losses.filter(loss => loss.kind == kind).map(loss => loss.portion))
+  claim result.weight == @lost(kind)
+  claim every assay: Assay {
+    if @fits(assay) { assay.matches(result, @theirs_lost(kind, assay)) }
+  }
+
+  portions = @losses.filter(loss => loss.kind == kind).map(loss => loss.portion)
+  prove every assay: Assay {
+    portions.sum(portion => assay.theirs(portion)) == @theirs_lost(kind, assay)
+  }
+
+  @lineage.shares(portions)
 }
