@@ -6,6 +6,7 @@
 part proofs/lineage
 
 import big { Nat }
+import ./exact { Grams }
 import ./shares { Shares, divide_exactly, part_of, total_of }
 import ./weight { PositiveWeight, Weight }
 
@@ -119,6 +120,8 @@ pub spec fn Assay.theirs_if_any(self, portion: Portion?) -> Int {
 pub spec fn Assay.theirs_delivered(self, grower: Str, weight: PositiveWeight) -> Int {
   if grower == @grower { weight.units * @scale } else { 0 }
 }
+
+pub spec fn Assay.grams(self, theirs: Int) -> Grams { Grams { top: theirs, bottom: @scale } }
 
 // Whether these shares give the grower exactly `theirs / scale` grams.
 pub spec fn Assay.matches(self, shares: Shares, theirs: Int) -> Bool {

@@ -1,4 +1,7 @@
 // The books of an olive mill. Record each delivery and each step, in the order that they happened.
+part proofs/mill
+
+import ./exact
 import ./lineage { Assay, Lineage, Portion }
 import ./shares { Shares }
 import ./weight { Kg, PositiveWeight, Weight }
@@ -71,6 +74,16 @@ pub type Mill {
     == total_held(@vessels)
       + @lots.values().sum(lot => lot.weight)
       + @losses.sum(loss => loss.portion.weight)
+
+  // So is each grower's own fruit.
+  claim every assay: Assay {
+    if @lineage.fits(assay) {
+      @deliveries.values().sum(delivery => assay.theirs(delivery))
+        == theirs_in_all(@vessels, assay)
+          + @lots.values().sum(lot => assay.theirs(lot))
+          + @losses.sum(loss => assay.theirs(loss.portion))
+    }
+  }
 
   // Everything is of a batch that's in the graph.
   claim every _, delivery in @deliveries { delivery.batch < @lineage.size() }
@@ -453,6 +466,12 @@ fn draw_all(
         - (draws.get(name) else 0).units * level_in(old vessels, name, assay)
   }
 
+  claim every assay: Assay {
+    if lineage.fits(assay) {
+      theirs_in_all(vessels, assay) == theirs_in_all(old vessels, assay) - assay.theirs(result)
+    }
+  }
+
   var drawn: Portion? = none
   for vessel, weight in draws {
     invariant lineage.extends(old lineage),
@@ -480,6 +499,13 @@ fn draw_all(
       }
     }
 
+    invariant every assay: Assay {
+      if lineage.fits(assay) {
+        theirs_in_all(vessels, assay)
+          == theirs_in_all(old vessels, assay) - assay.theirs_if_any(drawn)
+      }
+    }
+
     drawn = lineage.mix(drawn, draw(edit vessels, vessel, weight))
   }
 
@@ -503,6 +529,13 @@ fn pour(edit vessels: Map<Text, Contents>, edit lineage: Lineage, vessel: Str, a
     if lineage.fits(assay) {
       poured = if name == vessel { assay.theirs(added.portion) } else { 0 }
       theirs_in(vessels, name, assay) == theirs_in(old vessels, name, assay) + poured
+    }
+  }
+
+  claim every assay: Assay {
+    if lineage.fits(assay) {
+      theirs_in_all(vessels, assay)
+        == theirs_in_all(old vessels, assay) + assay.theirs(added.portion)
     }
   }
 
@@ -592,8 +625,7 @@ pub fn Mill.shares_of_vessel(self, vessel: Str) -> Shares? {
   @lineage.shares([try @vessels.get(vessel)?.portion])
 }
 
-// These four account for each grower's fruit: their part of what was delivered is exactly their
-// part of what's held, plus their parts of what's bottled and of each kind of loss.
+// These four account for each grower's fruit, as `accounts_balance` says.
 pub fn Mill.shares_delivered(self) -> Shares {
   claim result.weight == @delivered
   claim every assay: Assay {
@@ -633,4 +665,32 @@ pub fn Mill.shares_lost(self, kind: LossKind) -> Shares {
   }
 
   @lineage.shares(portions)
+}
+
+// No grower gains or loses a fraction of a gram: their part of what was delivered is exactly their
+// part of what's held, plus their parts of what's bottled and of each kind of loss.
+pub proof fn accounts_balance(mill: Mill, grower: Text) {
+  require mill.shares_delivered() returns _, mill.shares_held() returns _
+  require mill.shares_bottled() returns _, every kind: LossKind { mill.shares_lost(kind) returns _ }
+
+  spec places = [
+    mill.shares_held(),
+    mill.shares_bottled(),
+    mill.shares_lost(:pulp),
+    mill.shares_lost(:sediment),
+    mill.shares_lost(:spillage),
+  ]
+  spec accounted_for = exact.sum(places.map(place => place.exact_grams(grower)))
+  claim mill.shares_delivered().exact_grams(grower).equals(accounted_for)
+
+  assay = mill.assay_of(grower)
+  amounts = [
+    mill.theirs_held(assay),
+    mill.theirs_bottled(assay),
+    mill.theirs_lost(:pulp, assay),
+    mill.theirs_lost(:sediment, assay),
+    mill.theirs_lost(:spillage, assay),
+  ]
+  prove amounts.sum() == mill.theirs_delivered(assay)
+  matching_shares_add_up(assay, mill.shares_delivered(), places, amounts)
 }

@@ -1,5 +1,6 @@
 // How some weight of fruit or oil divides among its growers: exactly, and rounded for display.
 import big { Nat }
+import ./exact { Grams }
 import ./weight { Kg, Weight }
 
 // A fraction in its lowest terms, so that `==` compares values.
@@ -26,6 +27,11 @@ pub spec fn part_of(parts: Map<Text, Nat>, grower: Str) -> Int {
 pub spec fn Shares.exact_whole(self) -> Int { @whole.value() }
 
 pub spec fn Shares.exact_part(self, grower: Str) -> Int { part_of(@parts, grower) }
+
+// The grower's share of the weight, with no rounding.
+pub spec fn Shares.exact_grams(self, grower: Str) -> Grams {
+  Grams { top: @weight.units * @exact_part(grower), bottom: max(@exact_whole(), 1) }
+}
 
 internal fn Shares.new(weight: Weight, take parts: Map<Text, Nat>) -> Shares {
   claim result.weight == weight
