@@ -562,6 +562,18 @@ pub fn Mill.trace(self, ticket: Str) -> Trace? {
     every name: Text { lists(found.vessels, name) == @vessel_has(name, ticket) }
   }
 
+  // Each is listed once, in order, with its whole weight.
+  claim if result is some(found) {
+    found.lots == @lots.entry_list()
+      .filter(lot => @lot_has(lot.key, ticket))
+      .map(lot => Holding { name: lot.key, weight: lot.value.weight })
+  }
+
+  claim if result is some(found) {
+    is_in_name_order(found.vessels)
+      and every vessel in found.vessels { vessel.weight == @held_in(vessel.name) }
+  }
+
   reached = @lineage.reached_by((try @deliveries.get(ticket)).batch)
   Trace { lots: lots_among(@lots, reached), vessels: vessels_among(@vessels, reached) }
 }
@@ -570,6 +582,11 @@ fn lots_among(lots: Map<Text, Portion>, reached: [Bool]) -> List<Holding> {
   claim every name: Text {
     lists(result, name) == (lots.get(name) is some(lot) and reached.get(lot.batch) == true)
   }
+
+  claim result
+    == lots.entry_list()
+      .filter(lot => reached.get(lot.value.batch) == true)
+      .map(lot => Holding { name: lot.key, weight: lot.value.weight })
 
   var found = List<Holding>()
   for name, lot in lots {
@@ -585,13 +602,27 @@ fn vessels_among(vessels: Map<Text, Contents>, reached: [Bool]) -> List<Holding>
       == (vessels.get(name) is some(contents) and reached.get(contents.portion.batch) == true)
   }
 
+  claim is_in_name_order(result)
+  claim every vessel in result { vessel.weight == weight_in(vessels, vessel.name) }
+
   var found = List<Holding>()
-  for name in vessels.keys().sorted() {
+  names = vessels.keys().sorted()
+  for at, name in names {
+    invariant is_in_name_order(found)
+    invariant every vessel in found { vessel.weight == weight_in(vessels, vessel.name) }
+    invariant every vessel in found {
+      every later in at..names.size { vessel.name < names[later] }
+    }
+
     portion = vessels[name].portion
     if reached[portion.batch] { found.push(Holding { name, weight: portion.weight }) }
   }
 
   found
+}
+
+spec fn is_in_name_order(holdings: [Holding]) -> Bool {
+  every at in 1..holdings.size { holdings[at - 1].name < holdings[at].name }
 }
 
 spec fn lists(holdings: [Holding], name: Str) -> Bool {
