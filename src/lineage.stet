@@ -7,7 +7,7 @@ part proofs/lineage
 
 import big { Nat }
 import ./exact { Grams }
-import ./shares { Shares, divide_exactly, part_of, total_of }
+import ./shares { Shares, are_positive, divide_exactly, part_of, total_of }
 import ./weight { PositiveWeight, Weight }
 
 // Batches are numbered from 0, in the order that they were made.
@@ -189,6 +189,7 @@ pub fn Lineage.shares(self, portions: [Portion]) -> Shares {
   for at in reverse 0..@size() {
     invariant passed_on.size == @size(),
       every later in at..@size() { passed_on[later].value() == 0 }
+    invariant are_positive(parts)
     invariant passed_on.sum(amount => amount.value()) + total_of(parts)
       == denominator.value() * weights[at..].sum(weight => weight.units)
     invariant every assay: Assay {
@@ -232,6 +233,7 @@ fn Lineage.pass_back(
 ) {
   require at < @size(), passed_on.size == @size()
   claim passed_on.size == @size(), passed_on[at].value() == 0
+  claim if are_positive(old parts) { are_positive(parts) }
   claim every later in at + 1..@size() { passed_on[later] == (old passed_on)[later] }
   claim passed_on.sum(amount => amount.value()) + total_of(parts)
     == (old passed_on).sum(amount => amount.value()) + total_of(old parts) + own.value()
