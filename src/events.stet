@@ -39,8 +39,23 @@ pub data BadLine { number: Int, mistake: Mistake }
 // Returns the books after all of the file's events. It stops at the first bad line, since books
 // that skipped an event would give wrong shares and miss lots.
 pub fn replay(file: [u8]) -> Mill fails BadLine {
+  // Every line is replayed once, in order, and none is passed over if it's bad.
+  spec lines = (file.strip_prefix("\u{feff}") else file).parts('\n')
+  claim before replay_line(_, line) {
+    lines.get(replay_line.calls.size) is some(next) and line == next.trim()
+  }
+
+  claim if succeeds {
+    replay_line.calls.size == lines.size and replay_line never failed
+  }
+
+  claim if fails bad { bad.number == replay_line.calls.size }
+
   var books = Mill.new(), number = 0
   for line in (file.strip_prefix("\u{feff}") else file).split('\n') {
+    invariant number == replay_line.calls.size, replay_line never failed
+    invariant number <= lines.size, _rest.remaining() == lines[number..]
+
     number += 1
     replay_line(edit books, line.trim()) catch mistake { fail BadLine { number, mistake } }
   }
@@ -49,6 +64,18 @@ pub fn replay(file: [u8]) -> Mill fails BadLine {
 }
 
 fn replay_line(edit books: Mill, line: [u8]) fails Mistake {
+  // The line's event is recorded just as it was read, and nothing else is.
+  claim Mill.deliver.calls.size + Mill.apply.calls.size <= 1
+  claim if succeeds {
+    any parse(given) returned event {
+      given == line and match event {
+        some(:delivery(delivery)) => Mill.deliver(_, delivery) returned _
+        some(:step(step)) => any Mill.apply(_, applied) returned _ { identical(applied, step) }
+        none => identical(books, old books)
+      }
+    }
+  }
+
   event = parse(line) else return
   match event {
     :delivery(delivery) => books.deliver(delivery)
@@ -60,6 +87,17 @@ fn replay_line(edit books: Mill, line: [u8]) fails Mistake {
 
 // Returns none for a line that's blank or only a comment.
 fn parse(line: [u8]) -> Event? fails Mistake {
+  claim if succeeds {
+    any shlex.split(text, _) returned some(words) {
+      text.bytes == line and match result {
+        some(:delivery(delivery)) =>
+          words.first() == "deliver" and spells_delivery(words[1..], delivery)
+        some(:step(step)) => words.first() == step.operation.name and spells_step(words[1..], step)
+        none => words.is_empty()
+      }
+    }
+  }
+
   text = line.utf8() else fail :not_utf8
 
   // If a file's lines end with CR alone, its first comment would hide every later event.
@@ -74,6 +112,31 @@ fn parse(line: [u8]) -> Event? fails Mistake {
   :step(parse_step(operation, words[1..]))
 }
 
+// Whether the words give just these names, exactly as they're written, and just this weight.
+spec fn spells_delivery(words: [Text], delivery: Delivery) -> Bool {
+  words.size == 7
+    and Kg.read(words[0]) == delivery.weight
+    and words[2] == delivery.grower
+    and words[4] == delivery.into
+    and words[6] == delivery.ticket
+}
+
+// The same for a step, which has four words for each draw.
+spec fn spells_step(words: [Text], step: Step) -> Bool {
+  end = 4 * step.draws.size
+  (words.size == end + 3 or words.size == end + 5)
+    and spells_draws(words, step.draws)
+    and words[end] == step.into
+    and Kg.read(words[end + 2]) == step.oil
+    and if words.size == end + 3 { step.loss == 0 } else { Kg.read(words[end + 4]) == step.loss }
+}
+
+spec fn spells_draws(words: [Text], draws: Map<Text, PositiveWeight>) -> Bool {
+  4 * draws.size <= words.size and every at, draw in draws.entry_list() {
+    Kg.read(words[4 * at]) == draw.value and words[4 * at + 2] == draw.key
+  }
+}
+
 fn parse_delivery(words: [Text]) -> Delivery fails Mistake {
   [weight, "from", grower, "into", into, "ticket", ticket] =
     words else fail :malformed("deliver KG from GROWER into VESSEL ticket TICKET")
@@ -81,8 +144,12 @@ fn parse_delivery(words: [Text]) -> Delivery fails Mistake {
 }
 
 fn parse_step(operation: Operation, words: [Text]) -> Step fails Mistake {
+  claim if succeeds { result.operation == operation and spells_step(words, result) }
+
   var draws = Map<Text, PositiveWeight>(), rest = words
   loop {
+    invariant spells_draws(words, draws), rest == words[4 * draws.size..]
+
     [weight, "from", vessel, next, ..] = rest else fail malformed_step(operation)
     if draws.has(vessel) { fail :drawn_twice(vessel) }
     draws[vessel] = parse_positive_weight(weight)

@@ -33,6 +33,14 @@ fn not_found(kind: Str, name: Str) -> Failure {
 }
 
 fn load(file: cli.File) -> Mill fails Failure {
+  claim if succeeds {
+    any io.read(path, _) returned contents {
+      path == file.path() and any events.replay(replayed) returned books {
+        replayed == contents and identical(result, books)
+      }
+    }
+  }
+
   contents = io.read(file.path()) catch e { fail Failure { exit_code: unreadable, message: "{e}" } }
   events.replay(contents) catch bad {
     fail Failure { exit_code: refused, message: "line {bad.number}: {bad.mistake.text()}" }
@@ -40,6 +48,24 @@ fn load(file: cli.File) -> Mill fails Failure {
 }
 
 fn answer(command: Command) -> Text fails Failure {
+  // The answer is the whole report on what was asked.
+  claim if succeeds {
+    any load(_) returned books {
+      match command {
+        :check(_) => result == report.balance(books)
+        :accounts(_) => result == report.accounts(books)
+        :shares(_, lot, display) => books.shares_of_lot(lot) is some(shares)
+          and result
+            == if display.exact {
+              report.exact_shares(shares)
+            } else {
+              report.rounded_shares(shares)
+            }
+        :trace(_, ticket) => books.trace(ticket) is some(found) and result == report.trace(found)
+      }
+    }
+  }
+
   match command {
     :check(file) => report.balance(load(file))
     :accounts(file) => report.accounts(load(file))
@@ -53,6 +79,13 @@ fn answer(command: Command) -> Text fails Failure {
 }
 
 fn main() -> u8 {
+  // Nothing but the answer is written, and if there is one, the exit code is 0 only if all of it
+  // was.
+  claim before io.write_stdout(written) { last answer returned output and written == output.bytes }
+  claim if result == 0 {
+    after answer(_) returned _ { io.write_stdout returned _ }
+  }
+
   options = cli.read<Options>("oil") catch e { return cli.report(e) }
   output = answer(options.command) catch failure {
     return io.report(failure.exit_code, "oil: {system.unquoted_line(failure.message)}")
