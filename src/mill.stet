@@ -194,6 +194,7 @@ pub proof fn totals_balance(mill: Mill) {
 }
 
 pub fn Mill.deliver(edit self, delivery: Delivery) fails Refusal {
+  claim never panics
   claim if fails { identical(self, old self) }
 
   // A delivery is accepted exactly when its ticket is new, it won't be tipped into oil, and the
@@ -254,6 +255,7 @@ pub fn Mill.deliver(edit self, delivery: Delivery) fails Refusal {
 }
 
 pub fn Mill.apply(edit self, step: Step) fails Refusal {
+  claim never panics
   claim if fails { identical(self, old self) }
 
   // A step is accepted exactly when it balances, overdraws nothing and makes sense.
@@ -413,6 +415,7 @@ fn Mill.check(self, step: Step) fails Refusal {
   }
 
   // What's drawn is at most what was delivered, so it fits. The sum of oil and loss might not.
+  proof draws_fit_in_what_is_held(@vessels, step.draws)
   drawn = step.draws.values().sum()
   if drawn - step.oil != step.loss { fail :unbalanced(drawn, step.oil, step.loss) }
 
@@ -430,6 +433,10 @@ fn Mill.check_material(self, vessel: Str, wanted: Material) fails Refusal {
   }
 }
 
+spec fn are_in_stock(vessels: Map<Text, Contents>, draws: Map<Text, PositiveWeight>) -> Bool {
+  every name, wanted in draws { wanted <= weight_in(vessels, name) }
+}
+
 spec fn only_drawn_from(vessels: Map<Text, Contents>, before: Map<Text, Contents>) -> Bool {
   every name, contents in vessels { before.get(name)?.portion.batch == contents.portion.batch }
 }
@@ -441,6 +448,10 @@ fn draw_all(
   draws: Map<Text, PositiveWeight>,
 ) -> Portion {
   proved require are_known(vessels, lineage)
+  proved require draws.size > 0,
+    are_in_stock(vessels, draws),
+    total_held(vessels).units <= Int.max_value()
+  claim never panics
   claim lineage.extends(old lineage), result.batch < lineage.size()
   claim only_drawn_from(vessels, old vessels)
   claim every source in 0..(old lineage).size() {
@@ -553,6 +564,7 @@ pub data Holding { name: Text, weight: PositiveWeight }
 
 // Returns none if no delivery has this ticket.
 pub fn Mill.trace(self, ticket: Str) -> Trace? {
+  claim never panics
   claim (result is none) == not @deliveries.has(ticket)
   claim if result is some(found) {
     every lot: Text { lists(found.lots, lot) == @lot_has(lot, ticket) }

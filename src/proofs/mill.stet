@@ -21,3 +21,29 @@ proof fn matching_shares_are_exact(assay: Assay, shares: Shares, theirs: Int) {
   require assay.scale > 0, assay.matches(shares, theirs)
   claim shares.exact_grams(assay.grower).equals(assay.grams(theirs))
 }
+
+// No vessel is named twice, so a step can't draw more than the mill holds, and its total fits.
+proof fn draws_fit_in_what_is_held(vessels: Map<Text, Contents>, draws: Map<Text, PositiveWeight>) {
+  require are_in_stock(vessels, draws)
+  claim draws.values().sum() <= total_held(vessels)
+
+  draws_fit(SpecMap.of(vessels), draws.entry_list())
+}
+
+proof fn draws_fit(vessels: SpecMap<Text, Contents>, draws: [MapEntry<Text, PositiveWeight>]) {
+  require every j in 0..draws.size {
+    every i in 0..j { draws[i].key != draws[j].key }
+  }
+
+  require every draw in draws {
+    vessels.get(draw.key) is some(contents) and draw.value <= contents.portion.weight
+  }
+
+  decreases draws.size
+  claim draws.sum(draw => draw.value)
+    <= vessels.entry_list().sum(vessel => vessel.value.portion.weight)
+
+  if draws.last() is some(last) {
+    draws_fit(vessels.without(last.key), draws[..draws.size - 1])
+  }
+}
