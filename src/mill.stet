@@ -260,6 +260,7 @@ pub fn Mill.apply(edit self, step: Step) fails Refusal {
 
   // A step is accepted exactly when it balances, overdraws nothing and makes sense.
   claim succeeds == (old self).allows(step)
+  claim if fails refusal { @is_true_of(refusal, step) }
 
   // Each vessel goes down by what's drawn from it, and up by what's poured in.
   claim if succeeds {
@@ -403,9 +404,29 @@ spec fn Mill.allows(self, step: Step) -> Bool {
   step.draws.size > 0 and is_balanced and is_in_stock and has_a_place
 }
 
+// Whether a refusal names a real fault in the step, with the right vessel and weights.
+spec fn Mill.is_true_of(self, refusal: Refusal, step: Step) -> Bool {
+  match refusal {
+    :nothing_drawn => step.draws.size == 0
+    :overdrawn(vessel, held, wanted) =>
+      held == @held_in(vessel) and step.draws.get(vessel) == wanted and wanted > held
+    :wrong_material(vessel, held, wanted) => @vessels.get(vessel)?.material == held
+      and held != wanted
+      and (step.draws.has(vessel) or vessel == step.into)
+    :unbalanced(drawn, oil, loss) => drawn == step.draws.values().sum()
+      and oil == step.oil
+      and loss == step.loss
+      and drawn != oil + loss
+    :lot_taken(lot) => lot == step.into and @lots.has(lot)
+    :empty_lot(lot) => lot == step.into and step.oil == 0
+    :ticket_taken(_) | :too_heavy => false
+  }
+}
+
 // Every reason to refuse a step is here, so that none is found once the books have begun to change.
 fn Mill.check(self, step: Step) fails Refusal {
   claim succeeds == @allows(step)
+  claim if fails refusal { @is_true_of(refusal, step) }
 
   if step.draws.is_empty() { fail :nothing_drawn }
   for vessel, wanted in step.draws {

@@ -1,4 +1,6 @@
-fn shares_of(weight: Weight, parts: [(Str, u64)]) -> Shares {
+type Part = u64 where it > 0
+
+fn shares_of(weight: Weight, parts: [(Str, Part)]) -> Shares {
   Shares.new(weight, Map.of(parts, ((grower, part)) => (Text(grower), Nat.from_u64(part))))
 }
 
