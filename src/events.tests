@@ -57,6 +57,20 @@ test "a mistake is reported with its line" {
   expect replay([0xff]) fails BadLine { number: 1, mistake: :not_utf8 }
 }
 
+test "each refusal is put in words" {
+  bottling = "bottle 1 from T1 into L1 oil 1"
+  expect complaint("deliver 1 from Ben into bin ticket D1")
+    == "3: there's already a delivery with ticket D1"
+  expect complaint("{bottling}\n{bottling}") == "4: lot L1 is already bottled"
+  expect complaint("bottle 1 from T1 into L1 oil 0 spillage 1")
+    == "3: lot L1 would have no oil in it"
+  expect complaint("press 1 from T1 into T2 oil 1") == "3: T1 holds oil, not fruit"
+  expect complaint("blend 1 from hopper into T2 oil 1") == "3: hopper holds fruit, not oil"
+  expect complaint("rack 1 from hopper into T2 oil 1") == "3: hopper holds fruit, not oil"
+  expect complaint("deliver 9223372036854775.807 from Ben into bin ticket D2")
+    == "3: the deliveries would add up to more than the books can count"
+}
+
 test "a step has to have its operation's form" {
   line = each(
     "rack",

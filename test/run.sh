@@ -25,6 +25,12 @@ END
 expect_exit 0 "$PROGRAM" check events
 expect_text out 'in vessels   28.000 kg'
 
+# A trace that couldn't be saved mustn't pass for an empty one.
+if [ -c /dev/full ]; then
+  expect_exit 3 sh -c '"$PROGRAM" trace events D1 > /dev/full'
+  expect_text err 'output was lost'
+fi
+
 echo 'bottle 19 from T1 into L1 oil 19' >> events
 expect_exit 1 "$PROGRAM" check events
 expect_text err "line 3: can't draw 19.000 kg from T1"
