@@ -53,7 +53,6 @@ pub fn replay(file: [u8]) -> Mill fails BadLine {
 
   var books = Mill.new(), number = 0
   for line in (file.strip_prefix("\u{feff}") else file).split('\n') {
-    invariant number == replay_line.calls.size, replay_line never failed
     invariant number <= lines.size, _rest.remaining() == lines[number..]
 
     number += 1

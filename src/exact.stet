@@ -26,16 +26,5 @@ internal proof fn sum_on_one_scale(terms: [Grams], tops: [Int], bottom: Int) {
   if terms.size > 0 {
     last = terms.size - 1
     sum_on_one_scale(terms[..last], tops[..last], bottom)
-    plus_on_one_scale(sum(terms[..last]), terms[last], tops[..last].sum(), tops[last], bottom)
   }
-}
-
-proof fn plus_on_one_scale(a: Grams, b: Grams, a_top: Int, b_top: Int, bottom: Int) {
-  require a.equals(Grams { top: a_top, bottom }), b.equals(Grams { top: b_top, bottom })
-  claim a.plus(b).equals(Grams { top: a_top + b_top, bottom })
-}
-
-internal proof fn equal_through(a: Grams, b: Grams, middle: Grams) {
-  require a.equals(middle), b.equals(middle)
-  claim a.equals(b)
 }

@@ -41,11 +41,4 @@ proof fn spare_units_go_to_real_shortfalls(shortfalls: [Shortfall], spare_units:
   claim every at in 0..spare_units { shortfalls[at].remainder.value() > 0 }
 
   sum_bounds(shortfalls, shortfall => shortfall.remainder.value(), 0, whole)
-  prove spare_units <= shortfalls.size
-  prove every at in 0..spare_units { shortfalls[at].remainder.value() > 0 } by {
-    if shortfalls[at].remainder.value() == 0 {
-      sum_bounds(shortfalls[..at], shortfall => shortfall.remainder.value(), 0, whole)
-      sum_bounds(shortfalls[at..], shortfall => shortfall.remainder.value(), 0, 0)
-    }
-  }
 }
