@@ -79,8 +79,7 @@ fn answer(command: Command) -> Text fails Failure {
 }
 
 fn main() -> u8 {
-  // Nothing but the answer is written, and if there is one, the exit code is 0 only if all of it
-  // was.
+  // The whole answer is written, or else the exit code isn't 0.
   claim before io.write_stdout(written) { last answer returned output and written == output.bytes }
   claim if result == 0 {
     after answer(_) returned _ { io.write_stdout returned _ }

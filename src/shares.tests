@@ -10,6 +10,13 @@ test "a fraction is in its lowest terms" {
   expect ["Ana", "Ben", "Cleo"].map(grower => "{shares.fraction(grower)}") == ["2/3", "1/3", "0/1"]
 }
 
+test "a very long fraction is printed in full" {
+  nines = "9".repeat(30_000)
+  most = Nat.parse_decimal(nines, 30_000) else panic("it's all digits")
+  parts = Map<Text, Nat>.of_pairs([("Ana", most), ("Ben", Nat.from_u64(1))])
+  expect "{Shares.new(1, parts).fraction("Ana")}" == "{nines}/1{"0".repeat(30_000)}"
+}
+
 test "the spare gram goes to the largest remainder" {
   weights = shares_of(0.1, [("Ana", 1), ("Ben", 2)]).rounded_weights()
   expect weights["Ana"] == 0.033 and weights["Ben"] == 0.067
