@@ -88,27 +88,50 @@ fn main() {
 Recording and tracing take hundredths of a second for 50,000 events. Exact shares cost the square of
 the number of mixings behind them. At worst, with 200 growers and no vessel ever emptied, `shares`
 takes 0.4 s for 10,000 events and 10 s for 50,000. `accounts` takes about four times as long, and
-`--exact` over ten times.
+`--exact` over ten times. Memory grows with growers times mixings: with 6,000 growers in one
+pressing, `shares` takes 270 MB and `accounts` 820 MB.
 
 ## What's proved, and what's tested
 
-Proved, for every call that returns:
-- All that was delivered is in a vessel, in a lot or recorded as lost.
-- A step is accepted exactly when it balances, draws only what's there, keeps fruit and oil apart
-  and, if it's bottling, fills a new lot. Vessels and losses then change by just what it says.
-- A refused event changes nothing.
-- A trace names exactly the lots and vessels that a delivery reached, where oil carries every
-  delivery from the vessels that it was drawn from, and only emptying a vessel clears it. No lot
-  that was bottled earlier is ever named.
-- Given the graph of what was mixed, each grower's share is exactly what full mixing by weight gives.
-- Rounded shares add up to the whole weight, and to 100%.
+Proved of the library, for every call that returns:
+- **Mass.** All that was delivered is in a vessel, in a lot or recorded as lost.
+- **Refusals.** A step is accepted exactly when it balances, draws only what's there, keeps fruit
+  and oil apart and, if it's bottling, fills a new lot. Vessels, lots and losses then change by just
+  what it says. A refused event changes nothing, and a refused step is given a true reason.
+- **Shares.** A delivery is credited in full to its grower's name, exactly as it's written. A draw
+  takes each grower's part of its vessel in proportion, and a step's oil and its loss each get their
+  part of all that was drawn. The shares of a lot, of a vessel, and of all that's delivered, held,
+  bottled or lost are exactly what those rules give.
+- **Accounts.** What each grower delivered is exactly their parts of what's held, bottled and lost.
+- **Traces.** A trace names exactly the lots and vessels that a delivery reached, once each and with
+  their whole weights. Oil carries every delivery from the vessels that it was drawn from, and only
+  emptying a vessel clears it. No lot that was bottled earlier is ever named.
+- **Rounding.** Just the growers who have a share are listed. Each is less than a gram, or 0.01%,
+  from their exact share, and together they add up to the whole weight, and to 100%.
+
+Recording an event and tracing a delivery are also proved never to panic, short of running out of
+memory.
+
+Proved of the command, whenever it gives an answer:
+- Every line of the file is replayed once, in order, and no bad line is passed over. An event has
+  just the names and weights that its words give. The proof starts after `shlex` splits it.
+- Each table has a row for every lot, vessel or grower in the library's answer, with its figures.
+  `<0.001` or `<0.01%` stands just where that figure was rounded to nothing. The proof stops at the
+  cells that `unicode.format_table` is given, and doesn't cover how a fraction is spelled.
+- The whole report is written, or else the exit code isn't 0.
 
 Checked on every call: no division in working out a share leaves a remainder. One that did would
 panic, and not give a wrong share.
 
 Only tested:
-- That events put the right weights and growers in that graph, and that each question asks about the
-  right part of it, and so that growers bear losses in proportion. src/model.tests compares shares,
-  losses and traces with a plain model that keeps exact fractions.
-- That a rounded share is less than a gram out, and that fractions are in their lowest terms.
-- That nothing panics, reading the event file, and all that the command prints.
+- That working out shares, reading the file and printing don't panic.
+- That a well-formed line is accepted, and how a line is split into words, with its quotes and
+  comments.
+- Which growers get the spare grams in rounding, and that fractions are in their lowest terms.
+- What each operation draws and what its loss is called, which the claims take from `Operation`.
+- The command line, the layout of tables, the wording of messages and the other exit codes.
+
+src/model.tests is a plain model that keeps exact fractions and has no graph. The library's answers,
+and all that the command prints, are compared with it on generated seasons. The scripts in test/ run
+the built command on 10,000 events in which no vessel is emptied, and on 100,000 lots from 6,000
+growers.
