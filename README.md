@@ -2,7 +2,7 @@
 
 A library that keeps an olive mill's books. It follows each grower's exact share from delivery to
 bottle, accounts for losses, and traces a suspect delivery to every lot that it reached. The command
-`oil` replays a file of events and answers those questions. Build it with `stet release -o out/oil`.
+`oil` replays a file of events and answers those questions. Build it with `stet release`.
 
 ## The command
 
@@ -55,18 +55,19 @@ stops the replay, and nothing is answered.
 
 ## The library
 
-Start from src/mill.stet, or from `replay` in src/events.stet if you have an event file. Neither
-does any input or output. In a file beside them:
+Add it to your project with `stet add DIR mill/oil`, where DIR is this folder. oil.stet lists what
+it offers. Start from `Mill.new`, or from `replay` if you have an event file. Neither does any input
+or output.
 
 ```stet
-import ./mill { Delivery, Mill, Step }
+import mill/oil { Delivery, Mill, Step }
 
 fn main() {
   var books = Mill.new()
   books.deliver(Delivery { ticket: "D1", grower: "Ana", weight: 200, into: "hopper" })
   books.deliver(Delivery { ticket: "D2", grower: "Ben", weight: 100, into: "hopper" })
 
-  // An event that's refused fails with a `mill.Refusal`, and changes nothing.
+  // An event that's refused fails with a `oil.Refusal`, and changes nothing.
   books.apply(Step {
     operation: :press,
     draws: Map.of_pairs([("hopper", 300)]),

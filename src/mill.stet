@@ -121,34 +121,34 @@ spec fn weight_in(vessels: Map<Text, Contents>, vessel: Str) -> Kg {
 // An assay follows one grower's fruit. The terms below are that grower's grams in each place, times
 // the assay's scale. The claims of `deliver` and `apply` say how each event changes them, and those
 // of the `shares_` methods say that they report them.
-pub spec fn Mill.fits(self, assay: Assay) -> Bool { @lineage.fits(assay) }
+internal spec fn Mill.fits(self, assay: Assay) -> Bool { @lineage.fits(assay) }
 
 // Every grower has an assay that fits, so a claim about all that fit leaves nobody out.
-pub spec fn Mill.assay_of(self, grower: Text) -> Assay {
+internal spec fn Mill.assay_of(self, grower: Text) -> Assay {
   claim @fits(result), result.grower == grower
 
   @lineage.assay_of(grower)
 }
 
-pub spec fn Mill.theirs_in_vessel(self, vessel: Str, assay: Assay) -> Int {
+internal spec fn Mill.theirs_in_vessel(self, vessel: Str, assay: Assay) -> Int {
   theirs_in(@vessels, vessel, assay)
 }
 
-pub spec fn Mill.theirs_in_lot(self, lot: Str, assay: Assay) -> Int {
+internal spec fn Mill.theirs_in_lot(self, lot: Str, assay: Assay) -> Int {
   assay.theirs_if_any(@lots.get(lot))
 }
 
-pub spec fn Mill.theirs_delivered(self, assay: Assay) -> Int {
+internal spec fn Mill.theirs_delivered(self, assay: Assay) -> Int {
   @deliveries.values().sum(delivery => assay.theirs(delivery))
 }
 
-pub spec fn Mill.theirs_held(self, assay: Assay) -> Int { theirs_in_all(@vessels, assay) }
+internal spec fn Mill.theirs_held(self, assay: Assay) -> Int { theirs_in_all(@vessels, assay) }
 
-pub spec fn Mill.theirs_bottled(self, assay: Assay) -> Int {
+internal spec fn Mill.theirs_bottled(self, assay: Assay) -> Int {
   @lots.values().sum(lot => assay.theirs(lot))
 }
 
-pub spec fn Mill.theirs_lost(self, kind: LossKind, assay: Assay) -> Int {
+internal spec fn Mill.theirs_lost(self, kind: LossKind, assay: Assay) -> Int {
   @losses.sum(loss => if loss.kind == kind { assay.theirs(loss.portion) } else { 0 })
 }
 

@@ -36,7 +36,7 @@ pub spec fn Shares.exact_whole(self) -> Int { @whole.value() }
 pub spec fn Shares.exact_part(self, grower: Str) -> Int { part_of(@parts, grower) }
 
 // The grower's share of the weight, with no rounding.
-pub spec fn Shares.exact_grams(self, grower: Str) -> Grams {
+internal spec fn Shares.exact_grams(self, grower: Str) -> Grams {
   Grams { top: @weight.units * @exact_part(grower), bottom: max(@exact_whole(), 1) }
 }
 

@@ -3,6 +3,10 @@
 # hardest case: the last lot has some of nearly every delivery, and fractions of 20,000 digits.
 set -eu
 
+scratch=$(mktemp -d)
+trap 'rm -rf "$scratch"' EXIT
+cd "$scratch"
+
 awk 'BEGIN {
   for (day = 1; day <= 2000; day++) {
     fruit = 500 + day * 7919 % 1500; oil = int(fruit / 5); tank = "T" day % 10

@@ -4,6 +4,10 @@
 set -eu
 export LC_ALL=C
 
+scratch=$(mktemp -d)
+trap 'rm -rf "$scratch"' EXIT
+cd "$scratch"
+
 awk 'BEGIN {
   for (n = 1; n <= 6000; n++) printf "deliver 1000 from G%04d into bin%04d ticket D%d\n", n, n, n
   printf "press 500 from bin0001"

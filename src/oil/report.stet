@@ -1,8 +1,6 @@
 // Lays out the answers for people to read. Each claim says what's in the table that's returned.
+import oil { Holding, Kg, LossKind, Mill, Percent, Shares, Trace }
 import unicode
-import ./mill { Holding, LossKind, Mill, Trace }
-import ./shares { Percent, Shares }
-import ./weight { Kg }
 
 // Where the delivered mass is now.
 pub fn balance(books: Mill) -> Text {

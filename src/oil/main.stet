@@ -1,9 +1,8 @@
 // The command, which replays an event file and answers one question about it.
 import cli
 import io
+import oil { Mill }
 import system
-import ./events
-import ./mill { Mill }
 import ./report
 
 // Replays an olive mill's events, and says where each grower's oil went.
@@ -35,14 +34,14 @@ fn not_found(kind: Str, name: Str) -> Failure {
 fn load(file: cli.File) -> Mill fails Failure {
   claim if succeeds {
     any io.read(path, _) returned contents {
-      path == file.path() and any events.replay(replayed) returned books {
+      path == file.path() and any oil.replay(replayed) returned books {
         replayed == contents and identical(result, books)
       }
     }
   }
 
   contents = io.read(file.path()) catch e { fail Failure { exit_code: unreadable, message: "{e}" } }
-  events.replay(contents) catch bad {
+  oil.replay(contents) catch bad {
     fail Failure { exit_code: refused, message: "line {bad.number}: {bad.mistake.text()}" }
   }
 }

@@ -1,8 +1,8 @@
 // These tests run the real main on a simulated machine.
 import server/scenarios { CommandResult, run_command, write_file }
-import ./model { Action, season_of }
+import ../model { Action, season_of }
 
-const harvest: Str = embed "../examples/harvest.txt"
+const harvest: Str = embed "../../examples/harvest.txt"
 const unpressed = "deliver 1 from Ana into bin ticket D1\n"
 const overdrawn = "{unpressed}press 2 from bin into T1 oil 2\n"
 
