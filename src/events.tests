@@ -33,6 +33,10 @@ test "a comment can't hide the events after a lone carriage return" {
     == "3: the line has a carriage return in it (end each line with LF or CR LF)"
 }
 
+test "a comment can't hide the bottling after a line separator" {
+  expect complaint("# Tuesday\u{2028}bottle 1 from T1 into L1 oil 1").starts_with("3: the line has")
+}
+
 test "a weight is never rounded or guessed" {
   word = each("1.0005", "-1", "1,5", "1,000", "5kg", "NaN", "99999999999999999999")
   expect complaint("deliver {word} from Ana into hopper ticket D2")
