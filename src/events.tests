@@ -1,3 +1,5 @@
+import unicode
+
 const pressed = """
   deliver 600 from "Ana Ruiz" into hopper ticket D1
   press 500 from hopper into T1 oil 100 pulp 400
@@ -35,6 +37,23 @@ test "a comment can't hide the events after a lone carriage return" {
 
 test "a comment can't hide the bottling after a line separator" {
   expect complaint("# Tuesday\u{2028}bottle 1 from T1 into L1 oil 1").starts_with("3: the line has")
+}
+
+// All of Unicode's white space that isn't a gap between words.
+fn line_endings() -> List<Char> {
+  List
+    .filled_by(0x11_0000, code => Char.of(u32(code)))
+    .filter_map(c => c)
+    .filter(c => c.is_space() and c != '\t' and unicode.category(c) != :space_separator)
+}
+
+test "however its lines end, a file is replayed in full or refused" {
+  comment = each("", " # wet", "\n# wet")
+  lines = "{pressed}\nbottle 1 from T1 into L1 oil 1".lines().map(line => "{line}{comment}")
+  for ending in line_endings() {
+    books = replay(lines.join("{ending}")) catch _ { continue }
+    expect books == replay(lines.join("\n"))
+  }
 }
 
 test "a weight is never rounded or guessed" {
