@@ -31,4 +31,5 @@
 - A step's loss falls on what it drew, and not on oil that's already in the vessel that it fills.
 - A weight that's finer than a gram is refused, and never rounded. So is a delivery that would take
   the mill's total past 2^63 - 1 grams.
-- An event file's lines end with LF or CR LF. A carriage return inside a line is refused.
+- An event file's lines end with LF or CR LF. Any other line break inside a line, such as a lone CR
+  or U+2028, is refused.

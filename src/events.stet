@@ -7,7 +7,7 @@ type Event = delivery(Delivery) | step(Step)
 
 pub type Mistake =
   | not_utf8
-  | stray_return
+  | stray_line_break(Char)
   | open_quote
   | blank_word
   | unknown_event(word: Text)
@@ -21,7 +21,8 @@ pub Mistake is Shown {
   fn text(self) -> Text {
     match self {
       :not_utf8 => "the line isn't UTF-8"
-      :stray_return => "the line has a carriage return in it (end each line with LF or CR LF)"
+      :stray_line_break(c) =>
+        "the line has U+{Int(c).hex(4).upper_ascii()} in it (end each line with LF or CR LF)"
       :open_quote => "a quote isn't closed (write a name such as O'Brien in double quotes)"
       :blank_word => "a name is blank"
       :unknown_event(word) => "{word} isn't deliver, press, blend, rack or bottle"
@@ -99,8 +100,10 @@ fn parse(line: [u8]) -> Event? fails Mistake {
 
   text = line.utf8() else fail :not_utf8
 
-  // If a file's lines end with CR alone, its first comment would hide every later event.
-  if text.has('\r') { fail :stray_return }
+  // A comment runs to the next LF, so it would hide the events after any other line break.
+  for c in text.chars {
+    if breaks_line(c) { fail :stray_line_break(c) }
+  }
 
   words = shlex.split(text, skip_comments: true) else fail :open_quote
   if words.any(word => word.is_blank()) { fail :blank_word }
@@ -110,6 +113,8 @@ fn parse(line: [u8]) -> Event? fails Mistake {
   operation = Operation.from_name(verb) else fail :unknown_event(verb)
   :step(parse_step(operation, words[1..]))
 }
+
+fn breaks_line(c: Char) -> Bool { c is '\n'..='\r' | '\u{85}' | '\u{2028}' | '\u{2029}' }
 
 // Whether the words give just these names, exactly as they're written, and just this weight.
 spec fn spells_delivery(words: [Text], delivery: Delivery) -> Bool {

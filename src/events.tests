@@ -32,11 +32,12 @@ test "comments, blank lines, CR LF and a byte-order mark are skipped" {
 test "a comment can't hide the events after a lone carriage return" {
   before = each("# Tuesday", "rack 1 from T1 into T2 oil 1 # cloudy")
   expect complaint("{before}\rbottle 1 from T1 into L1 oil 1\r")
-    == "3: the line has a carriage return in it (end each line with LF or CR LF)"
+    == "3: the line has U+000D in it (end each line with LF or CR LF)"
 }
 
 test "a comment can't hide the bottling after a line separator" {
-  expect complaint("# Tuesday\u{2028}bottle 1 from T1 into L1 oil 1").starts_with("3: the line has")
+  expect complaint("# Tuesday\u{2028}bottle 1 from T1 into L1 oil 1")
+    == "3: the line has U+2028 in it (end each line with LF or CR LF)"
 }
 
 // All of Unicode's white space that isn't a gap between words.
