@@ -138,6 +138,33 @@ test "accounts shows where each grower's fruit is" with scenarios {
   })
 }
 
+test "a name can't pass for another, or for the total" with scenarios {
+  with_tool(() => {
+    write_file(
+      "alike",
+      """
+        deliver 1 from Ana into bin ticket D1
+        deliver 2 from "Ana " into bin ticket D2
+        deliver 7 from total into bin ticket D3
+        press 10 from bin into T1 oil 10
+        bottle 1 from T1 into L1 oil 1
+        bottle 9 from T1 into L1\u{200e} oil 9
+        """,
+    )
+    expect run_command("shares alike L1") == prints("""
+      Ana      0.100 kg   10.00%
+      'Ana '   0.200 kg   20.00%
+      'total'  0.700 kg   70.00%
+      total    1.000 kg  100.00%
+      """)
+    expect run_command("trace alike D1") == prints("""
+      lot L1           1.000 kg
+      lot $'L1\\u200e'  9.000 kg
+      no vessel has any of it
+      """)
+  })
+}
+
 test "every command prints what the model says" (actions: List<Action>) with scenarios {
   set_time_limit(120s)
 
