@@ -38,6 +38,10 @@ Only the display is rounded: to the gram and to 0.01%, by largest remainder, wit
 first name. So each column adds up to its total, though a row of `accounts` may be a few grams out.
 A share that rounds to nothing is shown as `<0.001`.
 
+A name that could pass for another is shown in quotes, with any hidden character spelled out, as in
+`'Ana '` or `$'L1\u200e'`. So is a grower called `total` or `kg`. Letters that look alike, such as a
+Latin and a Greek A, aren't marked.
+
 ## The event file
 
 It's UTF-8, with one event on each line, in the order that they happened:

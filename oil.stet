@@ -4,6 +4,7 @@ pub module
 
 import ./src/events
 import ./src/mill
+import ./src/names
 import ./src/shares
 import ./src/weight
 
@@ -36,3 +37,6 @@ pub fn replay(file: [u8]) -> Mill fails BadLine {
 
   events.replay(file)
 }
+
+// Returns a name for people to read. One that could pass for another, such as "T1 ", is quoted.
+pub fn show_name(name: Str) -> Text { names.show_name(name) }

@@ -1,6 +1,7 @@
 // Reads an event file, which has one delivery or step on each line. README.md describes it.
 import shlex
 import ./mill { Delivery, Mill, Operation, Refusal, Step }
+import ./names { show_name }
 import ./weight { Kg, PositiveWeight, Weight }
 
 type Event = delivery(Delivery) | step(Step)
@@ -25,11 +26,11 @@ pub Mistake is Shown {
         "the line has U+{Int(c).hex(4).upper_ascii()} in it (end each line with LF or CR LF)"
       :open_quote => "a quote isn't closed (write a name such as O'Brien in double quotes)"
       :blank_word => "a name is blank"
-      :unknown_event(word) => "{word} isn't deliver, press, blend, rack or bottle"
+      :unknown_event(word) => "{show_name(word)} isn't deliver, press, blend, rack or bottle"
       :malformed(usage) => "expected: {usage}"
-      :not_a_weight(word) => "{word} isn't a weight in kg, such as 12 or 12.345"
+      :not_a_weight(word) => "{show_name(word)} isn't a weight in kg, such as 12 or 12.345"
       :zero_weight => "what's delivered or drawn has to be more than 0 kg"
-      :drawn_twice(vessel) => "the step draws from {vessel} twice"
+      :drawn_twice(vessel) => "the step draws from {show_name(vessel)} twice"
       :refused(refusal) => refusal.text()
     }
   }

@@ -95,6 +95,13 @@ test "each refusal is put in words" {
     == "3: the deliveries would add up to more than the books can count"
 }
 
+test "a message shows what's odd about a name" {
+  expect complaint("rack 1 from 'T1 ' into T2 oil 1")
+    == "3: can't draw 1.000 kg from 'T1 ', which holds 0.000 kg"
+  expect complaint("\u{feff}rack 1 from T1 into T2 oil 1")
+    == `3: $'\ufeffrack' isn't deliver, press, blend, rack or bottle`
+}
+
 test "a step has to have its operation's form" {
   line = each(
     "rack",

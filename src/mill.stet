@@ -3,6 +3,7 @@ part proofs/mill
 
 import ./exact
 import ./lineage { Assay, Lineage, Portion }
+import ./names { show_name }
 import ./shares { Shares }
 import ./weight { Kg, PositiveWeight, Weight }
 
@@ -43,13 +44,14 @@ pub type Refusal =
 pub Refusal is Shown {
   fn text(self) -> Text {
     match self {
-      :ticket_taken(ticket) => "there's already a delivery with ticket {ticket}"
-      :lot_taken(lot) => "lot {lot} is already bottled"
-      :empty_lot(lot) => "lot {lot} would have no oil in it"
+      :ticket_taken(ticket) => "there's already a delivery with ticket {show_name(ticket)}"
+      :lot_taken(lot) => "lot {show_name(lot)} is already bottled"
+      :empty_lot(lot) => "lot {show_name(lot)} would have no oil in it"
       :nothing_drawn => "the step draws from no vessel"
       :overdrawn(vessel, held, wanted) =>
-        "can't draw {wanted} kg from {vessel}, which holds {held} kg"
-      :wrong_material(vessel, held, wanted) => "{vessel} holds {held.name}, not {wanted.name}"
+        "can't draw {wanted} kg from {show_name(vessel)}, which holds {held} kg"
+      :wrong_material(vessel, held, wanted) =>
+        "{show_name(vessel)} holds {held.name}, not {wanted.name}"
       :unbalanced(drawn, oil, loss) =>
         "{drawn} kg was drawn, which isn't {oil} kg of oil plus {loss} kg lost"
       :too_heavy => "the deliveries would add up to more than the books can count"

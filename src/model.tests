@@ -165,6 +165,12 @@ fn rounded(fractions: Map<Text, Ratio>, total: Int) -> Map<Text, Int> {
 
 fn kg(grams: Int) -> Text { "{grams / 1000}.{(grams % 1000).zero_pad(3)}" }
 
+// How a name that's made from `spellings` is printed.
+fn label(name: Str) -> Text {
+  if name.contains("\u{301}") { return "$'{name.replace("\u{301}", `\u0301`)}'" }
+  if name.starts_with(" ") or name.ends_with(" ") { "'{name}'" } else { name }
+}
+
 fn Model.weight_cell(self, stuff: Stuff, grower: Str) -> Text {
   grams = rounded(@fractions(stuff), stuff.grams).get(grower) else return "0.000"
   if grams == 0 { "<0.001" } else { kg(grams) }
@@ -194,7 +200,7 @@ fn Model.printed_accounts(self) -> Text {
   totals = @headed_totals()
   var rows: List<List<Text>> = [[Text("kg")] + totals.map(total => total.0)]
   for grower in Set.of(@grower_of.values()).keys().sorted() {
-    rows.push([grower] + totals.map(total => @weight_cell(total.1, grower)))
+    rows.push([label(grower)] + totals.map(total => @weight_cell(total.1, grower)))
   }
 
   rows.push([Text("total")] + totals.map(total => kg(total.1.grams)))
@@ -207,7 +213,7 @@ fn Model.printed_shares(self, lot: Stuff) -> Text {
   for grower in percents.keys().sorted() {
     units = percents[grower]
     percent: Text = if units == 0 { "<0.01" } else { "{units / 100}.{(units % 100).zero_pad(2)}" }
-    rows.push([grower, "{@weight_cell(lot, grower)} kg", "{percent}%"])
+    rows.push([label(grower), "{@weight_cell(lot, grower)} kg", "{percent}%"])
   }
 
   rows.push(["total", "{kg(lot.grams)} kg", "100.00%"])
@@ -217,13 +223,13 @@ fn Model.printed_shares(self, lot: Stuff) -> Text {
 fn Model.printed_fractions(self, lot: Stuff) -> Text {
   shares = @fractions(lot)
   rows: List<List<Text>> =
-    shares.keys().sorted().map(name => [name, "{shares[name].top}/{shares[name].bottom}"])
+    shares.keys().sorted().map(name => [label(name), "{shares[name].top}/{shares[name].bottom}"])
   unicode.format_table(rows, [:left, :left])
 }
 
 fn printed_places(kind: Str, places: [(Text, Int)]) -> Text {
   if places.is_empty() { return "no {kind} has any of it\n" }
-  rows: List<List<Text>> = places.map(((name, grams)) => ["{kind} {name}", "{kg(grams)} kg"])
+  rows: List<List<Text>> = places.map(((name, grams)) => ["{kind} {label(name)}", "{kg(grams)} kg"])
   unicode.format_table(rows, [:left, :right])
 }
 

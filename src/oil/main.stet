@@ -28,7 +28,7 @@ const output_lost: u8 = 3
 data Failure { exit_code: u8, message: Text }
 
 fn not_found(kind: Str, name: Str) -> Failure {
-  Failure { exit_code: refused, message: "there's no {kind} {name}" }
+  Failure { exit_code: refused, message: "there's no {kind} {oil.show_name(name)}" }
 }
 
 fn load(file: cli.File) -> Mill fails Failure {

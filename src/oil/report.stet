@@ -1,5 +1,5 @@
 // Lays out the answers for people to read. Each claim says what's in the table that's returned.
-import oil { Holding, Kg, LossKind, Mill, Percent, Shares, Trace }
+import oil { Holding, Kg, LossKind, Mill, Percent, Shares, Trace, show_name }
 import unicode
 
 // Where the delivered mass is now.
@@ -52,13 +52,14 @@ fn holdings(kind: Str, held: [Holding]) -> Text {
   }
 
   if held.is_empty() { return "no {kind} has any of it\n" }
-  rows: List<List<Text>> = held.map(holding => ["{kind} {holding.name}", "{holding.weight} kg"])
+  rows: List<List<Text>> =
+    held.map(holding => ["{kind} {show_name(holding.name)}", "{holding.weight} kg"])
   unicode.format_table(rows, [:left, :right])
 }
 
 spec fn lists_all(rows: [List<Text>], kind: Str, held: [Holding]) -> Bool {
   rows.size == held.size and every at, holding in held {
-    is_row(rows[at], "{kind} {holding.name}", "{holding.weight} kg")
+    is_row(rows[at], "{kind} {show_name(holding.name)}", "{holding.weight} kg")
   }
 }
 
@@ -71,7 +72,7 @@ pub fn rounded_shares(lot: Shares) -> Text {
       and rows[growers.size] == ["total", "{lot.weight} kg", "100.00%"]
       and every at, grower in growers {
         rows[at] == [
-          grower,
+          grower_label(grower),
           "{grower_weight(lot.rounded_weights(), grower)} kg",
           grower_percent(lot.rounded_percents(), grower),
         ]
@@ -82,7 +83,11 @@ pub fn rounded_shares(lot: Shares) -> Text {
   percents = lot.rounded_percents()
   var rows = List<List<Text>>()
   for grower in lot.growers() {
-    rows.push([grower, "{grower_weight(weights, grower)} kg", grower_percent(percents, grower)])
+    rows.push([
+      grower_label(grower),
+      "{grower_weight(weights, grower)} kg",
+      grower_percent(percents, grower),
+    ])
   }
 
   rows.push(["total", "{lot.weight} kg", "100.00%"])
@@ -91,13 +96,19 @@ pub fn rounded_shares(lot: Shares) -> Text {
 
 pub fn exact_shares(lot: Shares) -> Text {
   claim any unicode.format_table(rows, _) returned table {
-    result == table
-      and rows.size == lot.growers().size
-      and every at, grower in lot.growers() { is_row(rows[at], grower, "{lot.fraction(grower)}") }
+    result == table and rows.size == lot.growers().size and every at, grower in lot.growers() {
+      is_row(rows[at], grower_label(grower), "{lot.fraction(grower)}")
+    }
   }
 
-  rows: List<List<Text>> = lot.growers().map(grower => [grower, "{lot.fraction(grower)}"])
+  rows: List<List<Text>> =
+    lot.growers().map(grower => [grower_label(grower), "{lot.fraction(grower)}"])
   unicode.format_table(rows, [])
+}
+
+// The tables have these two words in the growers' column.
+fn grower_label(grower: Str) -> Text {
+  if grower == "total" or grower == "kg" { "'{grower}'" } else { show_name(grower) }
 }
 
 // A grower who's listed has a share, even if it was rounded to nothing.
@@ -153,12 +164,12 @@ fn account_rows(growers: [Text], headings: List<Text>, columns: [Shares]) -> Lis
   for done, grower in growers {
     invariant rows.size == done + 1, rows[0] == headings
     invariant every row in 0..done {
-      rows[row + 1].get(0) == growers[row] and every at, weights in rounded {
+      rows[row + 1].get(0) == grower_label(growers[row]) and every at, weights in rounded {
         rows[row + 1].get(at + 1) == grower_weight(weights, growers[row])
       }
     }
 
-    rows.push([grower] + rounded.map(weights => grower_weight(weights, grower)))
+    rows.push([grower_label(grower)] + rounded.map(weights => grower_weight(weights, grower)))
   }
 
   rows.push([Text("total")] + columns.map(column => "{column.weight}"))
@@ -166,7 +177,8 @@ fn account_rows(growers: [Text], headings: List<Text>, columns: [Shares]) -> Lis
 }
 
 spec fn has_a_row_for_each(rows: [List<Text>], growers: [Text]) -> Bool {
-  rows.size == growers.size + 2 and every at, grower in growers { rows[at + 1].get(0) == grower }
+  rows.size == growers.size + 2
+    and every at, grower in growers { rows[at + 1].get(0) == grower_label(grower) }
 }
 
 spec fn is_column(
