@@ -1,3 +1,6 @@
+import ./mill { Delivery, Mill, Operation, Step }
+import ./weight { PositiveWeight }
+
 type Part = u64 where it > 0
 
 fn shares_of(weight: Weight, parts: [(Str, Part)]) -> Shares {
@@ -47,4 +50,21 @@ test "rounded weights add up, and each is less than a gram out" (
   for at, part in parts {
     expect -whole < whole * weights["{at}"].units - i128(part) * weight.units < whole
   }
+}
+
+// Moves this much from one vessel, and loses none of it.
+fn move(edit books: Mill, operation: Operation, weight: PositiveWeight, from: Str, into: Str) {
+  books.apply(Step { operation, draws: Map.of_pairs([(Text(from), weight)]), into, oil: weight })
+}
+
+// Each grower's part is about as long as the whole, so the whole's length decides the memory.
+test "a thousand growers in one hopper don't need long numbers" {
+  var books = Mill.new()
+  for n in 0..1000 {
+    books.deliver(Delivery { ticket: "{n}", grower: "{n}", weight: 1000, into: "hopper" })
+  }
+
+  move(edit books, :press, 7, "hopper", "T1")
+  shares = books.shares_of_vessel("T1") else panic("it was just filled")
+  expect shares.whole.bit_length() <= 64
 }
