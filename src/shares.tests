@@ -68,3 +68,37 @@ test "a thousand growers in one hopper don't need long numbers" {
   shares = books.shares_of_vessel("T1") else panic("it was just filled")
   expect shares.whole.bit_length() <= 64
 }
+
+type Vessel = Int where 0 <= it <= 3
+type Load = Int where 1 <= it <= 1_000_000_000
+type Pouring = deliver(grower: u8, Load, bin: Vessel) | empty(Operation, List<Vessel>, into: Vessel)
+
+// While vessels are only poured out whole, with no loss, every grower has a whole number of grams
+// in each place. So a place's own weight will do as the whole, however many pourings there were.
+test "pouring whole vessels together never makes the numbers longer" (pourings: List<Pouring>) {
+  var books = Mill.new()
+  for at, pouring in pourings {
+    match pouring {
+      :deliver(grower, grams, bin) => books.deliver(Delivery {
+        ticket: "{at}",
+        grower: "{grower}",
+        weight: Kg.units(grams),
+        into: "fruit {bin}",
+      })
+      :empty(operation, vessels, into) => {
+        var draws = Map<Text, PositiveWeight>()
+        for name in vessels.map(vessel => "{operation.input.name} {vessel}") {
+          if PositiveWeight.of(books.held_in(name)) is some(weight) { draws[name] = weight }
+        }
+
+        if draws.is_empty() { continue }
+        place = if operation == :bottle { "lot {at}" } else { "oil {into}" }
+        books.apply(Step { operation, draws, into: place, oil: draws.values().sum() })
+      }
+    }
+  }
+
+  for shares in [books.shares_delivered(), books.shares_held(), books.shares_bottled()] {
+    expect shares.whole.compare(Nat.from_u64(u64(shares.weight.units))) <= 0
+  }
+}
