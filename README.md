@@ -91,10 +91,10 @@ fn main() {
 ```
 
 Recording and tracing take hundredths of a second for 50,000 events. Exact shares cost the square of
-the number of mixings behind them. At worst, with 200 growers and no vessel ever emptied, `shares`
-takes 0.4 s for 10,000 events and 10 s for 50,000. `accounts` takes about four times as long, and
-`--exact` over ten times. Memory grows with growers times mixings: with 6,000 growers in one
-pressing, `shares` takes 270 MB and `accounts` 820 MB.
+the number of mixtures behind them that were divided, by a partial draw or a loss. With 200 growers
+and no vessel ever emptied, `shares` takes 0.2 s for 10,000 events and 5 s for 50,000. `accounts`
+takes three or four times as long, and `--exact` over ten times. Memory grows with growers times
+those mixtures: with 2,000 growers and 10,000 such events, `accounts` takes 140 MB.
 
 ## What's proved, and what's tested
 

@@ -281,17 +281,24 @@ fn weights_by_batch(portions: [Portion], batch_count: Size) -> List<Weight> {
   weights
 }
 
-// Returns the product of the weights of all the mixtures that went into the batches that have a
-// weight here. No path back to a delivery passes a mixture twice, so none needs its factor twice.
+// Returns the product of a factor for each mixture that went into the batches that have a weight
+// here. No path back to a delivery passes a mixture twice, so none needs its factor twice.
+//
+// The factor is the number of equal pieces that the mixture has to be cut into, for each portion of
+// it to be some whole pieces. That's 1 if it's only used whole, as when a hopper is topped up.
 fn Lineage.common_denominator(self, weights: [Weight]) -> Nat {
   claim result.value() > 0
 
-  var is_needed = weights.map(weight => weight > 0), product = Nat.from_u64(1)
+  // The grams in the largest piece that divides each portion of a batch, or 0 if none is used.
+  var pieces = weights.map(weight => weight.units), product = Nat.from_u64(1)
   for at, batch in reverse @batches {
-    if is_needed[at] and batch is :mixed(first, second) {
-      is_needed[first.batch] = true
-      is_needed[second.batch] = true
-      product = product.mul(grams(first.weight + second.weight))
+    if pieces[at] > 0 and batch is :mixed(first, second) {
+      for source in [first, second] {
+        pieces[source.batch] = pieces[source.batch].gcd(source.weight.units)
+      }
+
+      mixed = (first.weight + second.weight).units
+      product = product.mul(Nat.from_u64(u64(mixed / mixed.gcd(pieces[at]))))
     }
   }
 
