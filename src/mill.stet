@@ -120,6 +120,10 @@ spec fn weight_in(vessels: Map<Text, Contents>, vessel: Str) -> Kg {
   vessels.get(vessel)?.portion.weight else 0
 }
 
+spec fn material_in(vessels: Map<Text, Contents>, vessel: Str) -> Material? {
+  vessels.get(vessel)?.material
+}
+
 // An assay follows one grower's fruit. The terms below are that grower's grams in each place, times
 // the assay's scale. The claims of `deliver` and `apply` say how each event changes them, and those
 // of the `shares_` methods say that they report them.
@@ -206,6 +210,24 @@ pub fn Mill.deliver(edit self, delivery: Delivery) fails Refusal {
       and (old @vessels).get(delivery.into)?.material != :oil
       and (old @delivered).units + delivery.weight.units <= Int.max_value())
 
+  claim if fails refusal {
+    match refusal {
+      :ticket_taken(ticket) => ticket == delivery.ticket and @deliveries.has(ticket)
+      :wrong_material(vessel, :oil, :fruit) =>
+        vessel == delivery.into and material_in(@vessels, vessel) == :oil
+      :too_heavy => @delivered.units + delivery.weight.units > Int.max_value()
+      else => false
+    }
+  }
+
+  // It's booked as fruit, and no other vessel changes between fruit and oil.
+  claim if succeeds {
+    every name: Text {
+      material_in(@vessels, name)
+        == if name == delivery.into { :fruit } else { material_in(old @vessels, name) }
+    }
+  }
+
   claim if succeeds { @delivered == old @delivered + delivery.weight }
   claim if succeeds {
     every name: Text {
@@ -269,6 +291,14 @@ pub fn Mill.apply(edit self, step: Step) fails Refusal {
     every name: Text {
       poured = if step.operation != :bottle and name == step.into { step.oil } else { 0 }
       @held_in(name) == (old self).held_in(name) - (step.draws.get(name) else 0) + poured
+    }
+  }
+
+  // What's poured in is oil, and what's left behind is still what it was.
+  claim if succeeds {
+    every name, contents in @vessels {
+      is_filled = step.operation != :bottle and name == step.into and step.oil > 0
+      contents.material == if is_filled { :oil } else { material_in(old @vessels, name) }
     }
   }
 
@@ -461,7 +491,10 @@ spec fn are_in_stock(vessels: Map<Text, Contents>, draws: Map<Text, PositiveWeig
 }
 
 spec fn only_drawn_from(vessels: Map<Text, Contents>, before: Map<Text, Contents>) -> Bool {
-  every name, contents in vessels { before.get(name)?.portion.batch == contents.portion.batch }
+  every name, contents in vessels {
+    before.get(name)?.portion.batch == contents.portion.batch
+      and material_in(before, name) == contents.material
+  }
 }
 
 // Returns the mixture of all that's drawn.
