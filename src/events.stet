@@ -51,11 +51,16 @@ pub fn replay(file: [u8]) -> Mill fails BadLine {
     replay_line.calls.size == lines.size and replay_line never failed
   }
 
+  // The books start empty, and nothing but those lines changes them.
+  claim before replay_line(given, _) { are_as_last_left(given) }
+  claim if succeeds { are_as_last_left(result) }
+
   claim if fails bad { bad.number == replay_line.calls.size }
 
   var books = Mill.new(), number = 0
   for line in (file.strip_prefix("\u{feff}") else file).split('\n') {
     invariant number <= lines.size, _rest.remaining() == lines[number..]
+    invariant are_as_last_left(books)
 
     number += 1
     replay_line(edit books, line.trim()) catch mistake { fail BadLine { number, mistake } }
@@ -64,14 +69,25 @@ pub fn replay(file: [u8]) -> Mill fails BadLine {
   books
 }
 
+spec fn are_as_last_left(books: Mill) -> Bool {
+  (replay_line never called and identical(books, Mill.new()))
+    or (last replay_line(left, _) returned _ and identical(books, left))
+}
+
 fn replay_line(edit books: Mill, line: [u8]) fails Mistake {
   // The line's event is recorded just as it was read, and nothing else is.
   claim Mill.deliver.calls.size + Mill.apply.calls.size <= 1
+  claim before Mill.deliver(given, _) { identical(given, old books) }
+  claim before Mill.apply(given, _) { identical(given, old books) }
   claim if succeeds {
     any parse(given) returned event {
       given == line and match event {
-        some(:delivery(delivery)) => Mill.deliver(_, delivery) returned _
-        some(:step(step)) => any Mill.apply(_, applied) returned _ { identical(applied, step) }
+        some(:delivery(delivery)) => any Mill.deliver(left, delivered) returned _ {
+          delivered == delivery and identical(books, left)
+        }
+        some(:step(step)) => any Mill.apply(left, applied) returned _ {
+          identical(applied, step) and identical(books, left)
+        }
         none => identical(books, old books)
       }
     }
