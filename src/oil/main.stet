@@ -84,6 +84,9 @@ fn main() -> u8 {
     after answer(_) returned _ { io.write_stdout returned _ }
   }
 
+  // So 0 always means an answer, unless the command line was turned down or asked for help.
+  claim if result == 0 { io.write_stdout returned _ or cli.read<Options> failed _ }
+
   options = cli.read<Options>("oil") catch e { return cli.report(e) }
   output = answer(options.command) catch failure {
     return io.report(failure.exit_code, "oil: {system.unquoted_line(failure.message)}")
