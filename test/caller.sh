@@ -26,7 +26,8 @@ fn main() {
   drawn: oil.PositiveWeight = 8
   loss: oil.Weight = 6
   operation = oil.Operation.press
-  books.apply(oil.Step { operation, draws: Map.of_pairs([("bin", drawn)]), into: "T1", oil: 2, loss })
+  draws = Map<Text, oil.PositiveWeight>.of_pairs([("bin", drawn)])
+  books.apply(oil.Step { operation, draws, into: "T1", oil: 2, loss })
 
   pulp = oil.LossKind.pulp
   totals: List<oil.Kg> = [books.delivered, books.held(), books.bottled(), books.lost(pulp)]
@@ -34,7 +35,8 @@ fn main() {
 
   places = [books.shares_delivered(), books.shares_held(), books.shares_bottled()]
   Console.print("{places.map(shares => grower_count(shares))}")
-  Console.print("{grower_count(books.shares_of_vessel("T1"))} {grower_count(books.shares_of_lot("L1"))}")
+  (vessel, lot) = (books.shares_of_vessel("T1"), books.shares_of_lot("L1"))
+  Console.print("{grower_count(vessel)} {grower_count(lot)}")
 
   fraction: oil.Fraction = books.shares_lost(pulp).fraction("Ana")
   percent: oil.Percent = books.shares_lost(pulp).rounded_percents()["Ana"]
@@ -49,7 +51,8 @@ fn main() {
   }
 
   _ = oil.replay("deliver 0 from Ana into bin ticket D1") catch e {
-    if e == (oil.BadLine { number: 1, mistake: oil.Mistake.zero_weight }) { Console.print("line 1") }
+    expected = oil.BadLine { number: 1, mistake: oil.Mistake.zero_weight }
+    if e == expected { Console.print("line 1") }
   }
 }
 END
