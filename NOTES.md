@@ -9,6 +9,14 @@
   yield, press their fruit by itself.
 - **Is a loss stated, or worked out?** Stated. Each step gives what was drawn, the oil and the loss,
   so that a slip in any one of them is refused and not booked as a loss.
+- **Should vessels be declared?** Taken as no, so a misspelled name makes a new vessel. If oil that
+  went into `T1` is booked into `t1`, a trace lists `t1`, and misses the lots that are then bottled
+  from `T1`. Declaring them would refuse that line, but every event file would have to list them.
+- **Should an unquoted name keep its apostrophes and backslashes?** Taken as no, as in a shell, so
+  `Ca'D'Oro` is booked as `CaDOro`, and `T1\2` as `T12`. Keeping them would change the meaning of
+  files that use a shell's quoting.
+- **What language is the mill's software in?** Taken as Stet. Software in another one can write an
+  event file and run the command. To call the library directly, it would need exports.
 
 ## Rules that must always hold
 1. No mass appears or vanishes. What went into a step equals what came out plus its recorded loss,

@@ -54,8 +54,9 @@ It's UTF-8, with one event on each line, in the order that they happened:
 
 Weights are in kg, to the gram. Any step may draw from several vessels, and may leave out a loss of
 0. What it draws has to equal its oil plus its loss. A vessel (a fruit hopper or an oil tank) needs
-no declaring. Quote a name that has a space or an apostrophe, as in a shell. The first bad line
-stops the replay, and nothing is answered.
+no declaring. Words are read as in a shell, so put double quotes around a name that has a space, an
+apostrophe or a backslash, or starts with `#`. Without them, a backslash or a pair of apostrophes is
+dropped. The first bad line stops the replay, and nothing is answered.
 
 ## The library
 
@@ -102,7 +103,8 @@ Proved of the library, for every call that returns:
 - **Mass.** All that was delivered is in a vessel, in a lot or recorded as lost.
 - **Refusals.** A step is accepted exactly when it balances, draws only what's there, keeps fruit
   and oil apart and, if it's bottling, fills a new lot. Vessels, lots and losses then change by just
-  what it says. A refused event changes nothing, and a refused step is given a true reason.
+  what it says. Fruit stays fruit until it's pressed, and oil stays oil. A refused event changes
+  nothing, and is given a true reason.
 - **Shares.** A delivery is credited in full to its grower's name, exactly as it's written. A draw
   takes each grower's part of its vessel in proportion, and a step's oil and its loss each get their
   part of all that was drawn. The shares of a lot, of a vessel, and of all that's delivered, held,
@@ -117,13 +119,14 @@ Proved of the library, for every call that returns:
 Recording an event and tracing a delivery are also proved never to panic, short of running out of
 memory.
 
-Proved of the command, whenever it gives an answer:
-- Every line of the file is replayed once, in order, and no bad line is passed over. An event has
-  just the names and weights that its words give. The proof starts after `shlex` splits it.
+Proved of `replay` and the command, for every call that returns:
+- Every line of the file is replayed once, in order, into books that start empty and that nothing
+  else changes. No bad line is passed over. An event has just the names and weights that its words
+  give. The proof starts after `shlex` splits it.
 - Each table has a row for every lot, vessel or grower in the library's answer, with its figures.
   `<0.001` or `<0.01%` stands just where that figure was rounded to nothing. The proof stops at the
-  cells that `unicode.format_table` is given, and doesn't cover how a fraction is spelled.
-- The whole report is written, or else the exit code isn't 0.
+  cells that `unicode.format_table` is given, and doesn't cover how a name or a fraction is spelled.
+- Once the command line is accepted, the whole report is written, or else the exit code isn't 0.
 
 Checked on every call: no division in working out a share leaves a remainder. One that did would
 panic, and not give a wrong share.
@@ -131,7 +134,9 @@ panic, and not give a wrong share.
 Only tested:
 - That working out shares, reading the file and printing don't panic.
 - That a well-formed line is accepted, and how a line is split into words, with its quotes and
-  comments.
+  comments. That includes that a comment never hides a later event.
+- That a name is shown as itself, or quoted so that it can't pass for another.
+- That a trace says "no lot has any of it" just when it lists none, and the same for vessels.
 - Which growers get the spare grams in rounding, and that fractions are in their lowest terms.
 - What each operation draws and what its loss is called, which the claims take from `Operation`.
 - The command line, the layout of tables, the wording of messages and the other exit codes.
@@ -139,4 +144,4 @@ Only tested:
 src/model.tests is a plain model that keeps exact fractions and has no graph. The library's answers,
 and all that the command prints, are compared with it on generated seasons. The scripts in test/ run
 the built command on 10,000 events in which no vessel is emptied, and on 100,000 lots from 6,000
-growers.
+growers. test/caller.sh adds the library to a new project, and runs the example above.

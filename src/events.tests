@@ -29,6 +29,14 @@ test "comments, blank lines, CR LF and a byte-order mark are skipped" {
   expect replay("").delivered == 0
 }
 
+test "apostrophes and backslashes are part of a name only if it's quoted" {
+  books = replay(`deliver 1 from Ca'D'Oro into bin\1 ticket D1`)
+  expect books.shares_of_vessel("bin1")?.growers() == ["CaDOro"]
+
+  quoted = replay(`deliver 1 from "Ca'D'Oro" into "bin\1" ticket D1`)
+  expect quoted.shares_of_vessel(`bin\1`)?.growers() == ["Ca'D'Oro"]
+}
+
 test "a comment can't hide the events after a lone carriage return" {
   before = each("# Tuesday", "rack 1 from T1 into T2 oil 1 # cloudy")
   expect complaint("{before}\rbottle 1 from T1 into L1 oil 1\r")
