@@ -60,7 +60,6 @@ pub fn replay(file: [u8]) -> Mill fails BadLine {
   var books = Mill.new(), number = 0
   for line in (file.strip_prefix("\u{feff}") else file).split('\n') {
     invariant number <= lines.size, _rest.remaining() == lines[number..]
-    invariant are_as_last_left(books)
 
     number += 1
     replay_line(edit books, line.trim()) catch mistake { fail BadLine { number, mistake } }

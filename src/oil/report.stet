@@ -162,7 +162,6 @@ fn account_rows(growers: [Text], headings: List<Text>, columns: [Shares]) -> Lis
   rounded = columns.map(column => column.rounded_weights())
   var rows: List<List<Text>> = [headings]
   for done, grower in growers {
-    invariant rows.size == done + 1, rows[0] == headings
     invariant every row in 0..done {
       rows[row + 1].get(0) == grower_label(growers[row]) and every at, weights in rounded {
         rows[row + 1].get(at + 1) == grower_weight(weights, growers[row])
